@@ -8,6 +8,7 @@ import server/auth
 import server/http
 import server/row_ids { Id }
 import server/tables
+import server/verbs
 
 // ## Callers
 
@@ -19,15 +20,29 @@ pub Role is Row
 // The consultant or her bookkeeper.
 pub type Staff = http.Staff<Text>
 
+// She alone decides who may sign in.
+pub type Consultant = verbs.HasRole<Text, 2>
+expect Int(Role.consultant) == 2
+
+// A migration adds this account.
 const consultant_id: Str = "1"
 
-// The consultant's token is a setting.
+data TokenOwner is Row { id: Int, role: Role }
+
+// The consultant's token is a setting. Every other is stored, as its hash.
 pub fn sign_in(request: http.SignInRequest, admin_token: keys.Key) -> auth.SignIn<Text> {
   proof = auth.verify_key("ADMIN_TOKEN", request.bearer(), admin_token) catch e {
     return auth.key_unavailable(e)
   }
 
-  auth.by_proof_lookup(proof, _ => :found(copy consultant_id, Int(Role.consultant)))
+  if proof is not none {
+    return auth.by_proof_lookup(proof, _ => :found(copy consultant_id, Int(Role.consultant)))
+  }
+
+  auth.by_hash(request.bearer(), hash => {
+    owner = Accounts.whole().find_by_token<TokenOwner>("token_hash", hash) else return :unknown
+    :found("{owner.id}", Int(owner.role))
+  })
 }
 
 // ## Tables
@@ -41,6 +56,17 @@ pub Clients is row_ids.Table {
   fn column() -> row_ids.Column { Clients.whole().ids_in("id") }
 }
 
+pub type Accounts {}
+pub type AccountId = Id<Accounts>
+Accounts is tables.Shared { name = "account" }
+
+pub Accounts is row_ids.Table {
+  Key = Int
+  fn column() -> row_ids.Column { Accounts.whole().ids_in("id") }
+}
+
 // ## What staff reach
 
+pub fn accounts(_: Consultant) -> Writable<Accounts, Everyone> { Accounts.rows() }
+pub fn clients_to_sign_in(_: Consultant) -> sql.Rows<Clients> { Clients.rows().read_only() }
 pub fn clients(_: Staff) -> Writable<Clients, Everyone> { Clients.rows() }

@@ -1,14 +1,20 @@
 // The consultant's clients. Only staff reach these routes.
+import error
 import json { Json }
 import sql { Row }
-import server/db { Tx }
+import server/db { Page, Tx }
 import server/http { Created }
 import server/row
 import server/verbs { Verbs }
 import ./access { ClientId, Staff }
-import ./fields { Name, Notes }
+import ./fields { Name, Notes, Paging }
 
-pub fn add_routes(edit router: http.Router<Text>) { router.change("POST /clients", create) }
+pub fn add_routes(edit router: http.Router<Text>) {
+  router.change("POST /clients", create)
+  router.read("GET /clients", list)
+  router.read("GET /clients/:id", show)
+  router.change("PATCH /clients/:id", change)
+}
 
 // `notes` are the staff's own, about the client.
 data Client is Json, Row { id: ClientId, name: Text, notes: Text }
@@ -18,4 +24,22 @@ fn create(staff: Staff, edit tx: Tx, new: NewClient) -> Created<Client> {
   Created(row.required(tx.execute_one<Client>("""
     insert into {access.clients(staff)} (name, notes) values ({new.name}, {new.notes}) returning *
     """)))
+}
+
+fn list(staff: Staff, paging: Paging) -> Page<Client> {
+  db.page<Client>(access.clients(staff), "id", paging.page())
+}
+
+fn show(staff: Staff, id: ClientId) -> Client {
+  error.found(db.find<Client>(access.clients(staff), id))
+}
+
+data ClientChanges is Json { name: Name? = none, notes: Notes? = none }
+
+fn change(staff: Staff, edit tx: Tx, id: ClientId, changes: ClientChanges) -> Client {
+  error.found(tx.execute_one<Client>("""
+    update {access.clients(staff)}
+    set name = coalesce({changes.name}, name), notes = coalesce({changes.notes}, notes)
+    where id = {id} returning *
+    """))
 }

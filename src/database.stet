@@ -14,5 +14,18 @@ pub Migrations is db.Schema {
       "create_client",
       "create table client (id bigserial primary key, name text not null unique, notes text not null)",
     ),
+    db.step(
+      "create_account",
+      """
+        create table account (
+          id bigserial primary key,
+          name text not null,
+          role text not null check (role in ('client', 'bookkeeper', 'consultant')),
+          client_id bigint references client,
+          token_hash bytea unique,
+          check ((role = 'client') = (client_id is not null)));
+        insert into account (name, role) values ('consultant', 'consultant')
+        """,
+    ),
   ]
 }

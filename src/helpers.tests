@@ -31,3 +31,18 @@ pub fn created_id(reply: Reply) -> Int {
 pub fn add_client(name: Str) -> Int {
   created_id(consultant().post("/clients", json.object().put("name", name).finish()))
 }
+
+fn signed_in(name: Str, account: Str) -> TestClient {
+  id = created_id(consultant().post("/accounts", account))
+  with_token(name, consultant().post("/accounts/{id}/token", "").text_at("token"))
+}
+
+pub fn add_bookkeeper() -> TestClient {
+  signed_in("bookkeeper", `{"name":"Bookkeeper","role":"bookkeeper"}`)
+}
+
+// Someone who works for this client.
+pub fn add_contact(name: Str, client_id: Int) -> TestClient {
+  account = json.object().put("name", name).put("role", "client").put("client_id", client_id)
+  signed_in(name, account.finish())
+}
