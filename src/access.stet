@@ -65,8 +65,28 @@ pub Accounts is row_ids.Table {
   fn column() -> row_ids.Column { Accounts.whole().ids_in("id") }
 }
 
+pub type Projects {}
+pub type ProjectId = Id<Projects>
+Projects is tables.Shared { name = "project" }
+
+pub Projects is row_ids.Table {
+  Key = Int
+  fn column() -> row_ids.Column { Projects.whole().ids_in("id") }
+}
+
+pub type Categories {}
+pub type CategoryId = Id<Categories>
+Categories is tables.Shared { name = "category" }
+
+pub Categories is row_ids.Table {
+  Key = Int
+  fn column() -> row_ids.Column { Categories.whole().ids_in("id") }
+}
+
 // ## What staff reach
 
 pub fn accounts(_: Consultant) -> Writable<Accounts, Everyone> { Accounts.rows() }
 pub fn clients_to_sign_in(_: Consultant) -> sql.Rows<Clients> { Clients.rows().read_only() }
 pub fn clients(_: Staff) -> Writable<Clients, Everyone> { Clients.rows() }
+pub fn projects(_: Staff) -> Writable<Projects, Everyone> { Projects.rows() }
+pub fn categories(_: Staff) -> Writable<Categories, Everyone> { Categories.rows() }

@@ -27,5 +27,26 @@ pub Migrations is db.Schema {
         insert into account (name, role) values ('consultant', 'consultant')
         """,
     ),
+    db.step(
+      "create_project",
+      """
+        create table project (
+          id bigserial primary key,
+          client_id bigint not null references client,
+          name text not null,
+          increment_minutes bigint not null,
+          rounding text not null,
+          unique (client_id, name),
+          unique (client_id, id));
+        create table category (
+          id bigserial primary key,
+          project_id bigint not null references project,
+          name text not null,
+          name_key text not null,
+          rate_cents bigint not null,
+          unique (project_id, name_key),
+          unique (project_id, id))
+        """,
+    ),
   ]
 }

@@ -46,3 +46,17 @@ pub fn add_contact(name: Str, client_id: Int) -> TestClient {
   account = json.object().put("name", name).put("role", "client").put("client_id", client_id)
   signed_in(name, account.finish())
 }
+
+pub fn add_project(client_id: Int, name: Str, increment: Int = 1, rounding: Str = "up") -> Int {
+  project = json.object()
+    .put("client_id", client_id)
+    .put("name", name)
+    .put("increment_minutes", increment)
+    .put("rounding", rounding)
+  created_id(consultant().post("/projects", project.finish()))
+}
+
+pub fn add_category(project_id: Int, name: Str, rate_cents: Int) -> Int {
+  category = json.object().put("name", name).put("rate_cents", rate_cents)
+  created_id(consultant().post("/projects/{project_id}/categories", category.finish()))
+}
