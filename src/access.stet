@@ -1,10 +1,12 @@
 // Who is calling, and which rows they may reach. A statement can only take a table from one of
 // these functions, so a handler can't forget whose rows it may show.
 
+import error
 import json { Json }
 import keys
-import sql { Everyone, Row, Writable }
+import sql { Everyone, Row, Rows, Writable }
 import server/auth
+import server/db
 import server/http
 import server/row_ids { Id }
 import server/tables
@@ -83,10 +85,62 @@ pub Categories is row_ids.Table {
   fn column() -> row_ids.Column { Categories.whole().ids_in("id") }
 }
 
+pub type Entries {}
+pub type EntryId = Id<Entries>
+Entries is tables.Shared { name = "entry" }
+
+pub Entries is row_ids.Table {
+  Key = Int
+  fn column() -> row_ids.Column { Entries.whole().ids_in("id") }
+}
+
 // ## What staff reach
 
 pub fn accounts(_: Consultant) -> Writable<Accounts, Everyone> { Accounts.rows() }
-pub fn clients_to_sign_in(_: Consultant) -> sql.Rows<Clients> { Clients.rows().read_only() }
+pub fn clients_to_sign_in(_: Consultant) -> Rows<Clients> { Clients.rows().read_only() }
 pub fn clients(_: Staff) -> Writable<Clients, Everyone> { Clients.rows() }
 pub fn projects(_: Staff) -> Writable<Projects, Everyone> { Projects.rows() }
 pub fn categories(_: Staff) -> Writable<Categories, Everyone> { Categories.rows() }
+pub fn entries(_: Staff) -> Writable<Entries, Everyone> { Entries.rows() }
+
+// ## What a client sees
+
+type Scope = every_client | one_client(ClientId)
+
+// Someone who reads the books. Staff see all of them, and a client sees their own part.
+pub check Viewer { scope: Scope }
+
+pub Viewer is verbs.Caller<Text> {
+  checks = ["account"]
+
+  fn admit(take by: http.SignedIn<Text>, _given: (), edit tx: db.Tx) -> Viewer {
+    if by.role >= Int(Role.bookkeeper) { return Viewer { scope: :every_client } }
+    client_id = tx.one<ClientId>(
+      "select client_id from {Accounts.rows()} where id = {by.id}::text::bigint and client_id is not null"
+    ) else fail error.forbidden()
+    Viewer { scope: :one_client(client_id) }
+  }
+}
+
+pub fn as_viewer(_: Staff) -> Viewer { Viewer { scope: :every_client } }
+
+// A client isn't shown history. The notes of an entry that was moved away may be another client's.
+pub fn Viewer.entries(self) -> Rows<Entries> {
+  rows = Entries.rows().read_only()
+  match @scope {
+    :every_client => rows
+    :one_client(id) => rows.where("client_id = {id} and status in ('open', 'billed')")
+  }
+}
+
+pub fn Viewer.projects(self) -> Rows<Projects> {
+  rows = Projects.rows().read_only()
+  match @scope {
+    :every_client => rows
+    :one_client(id) => rows.where("client_id = {id}")
+  }
+}
+
+pub fn Viewer.categories(self) -> Rows<Categories> {
+  Categories.rows().read_only().where("project_id in (select id from {@projects()})")
+}

@@ -48,5 +48,29 @@ pub Migrations is db.Schema {
           unique (project_id, id))
         """,
     ),
+    db.step(
+      "create_entry",
+      """
+        create table entry (
+          id bigserial primary key,
+          client_id bigint not null,
+          project_id bigint not null,
+          category_id bigint not null,
+          worked_on date not null,
+          minutes bigint not null check (minutes > 0),
+          notes text not null,
+          rate_cents bigint not null,
+          increment_minutes bigint not null,
+          rounding text not null,
+          billed_minutes bigint not null,
+          amount_cents bigint not null check (amount_cents >= 0),
+          status text not null check (status in ('open', 'billed', 'replaced', 'withdrawn')),
+          foreign key (client_id, project_id) references project (client_id, id),
+          foreign key (project_id, category_id) references category (project_id, id));
+        create index entry_by_day on entry (worked_on, id);
+        create index entry_by_client on entry (client_id, worked_on, id);
+        create index entry_by_project on entry (project_id, worked_on, id)
+        """,
+    ),
   ]
 }

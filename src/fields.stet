@@ -1,4 +1,5 @@
 // The kinds of input that several routes take.
+import time
 import unicode
 import server/owned
 
@@ -9,6 +10,8 @@ fn is_name(text: Str) -> Bool {
 }
 
 pub type Notes = Text where it.char_count() <= 4000
+
+pub type Day = time.Date where 1900 <= it.year <= 9999, "must be in the years 1900 to 9999"
 
 // A list's `after` and `limit`, from the query string.
 pub type Paging = owned.Wanted<200>

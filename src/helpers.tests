@@ -60,3 +60,34 @@ pub fn add_category(project_id: Int, name: Str, rate_cents: Int) -> Int {
   category = json.object().put("name", name).put("rate_cents", rate_cents)
   created_id(consultant().post("/projects/{project_id}/categories", category.finish()))
 }
+
+// A client's project, and two of its categories.
+pub data Job { client: Int, project: Int, advice: Int, travel: Int }
+
+// Travel costs half as much as advice.
+pub fn add_job(client: Int, name: Str, rate_cents: Int, increment: Int, rounding: Str) -> Job {
+  project = add_project(client, name, increment, rounding)
+  advice = add_category(project, "Advice", rate_cents)
+  Job { client, project, advice, travel: add_category(project, "Travel", rate_cents / 2) }
+}
+
+// Acme pays 120.00 an hour, rounded up to 15 minutes.
+pub fn acme_audit() -> Job { add_job(add_client("Acme"), "Audit", 12_000, 15, "up") }
+
+// Bolt pays 90.00 an hour, to the nearest 6 minutes.
+pub fn bolt_launch() -> Job { add_job(add_client("Bolt"), "Launch", 9000, 6, "nearest") }
+
+pub fn entry_json(job: Job, minutes: Int, notes: Str = "", day: Str = "2027-02-01") -> Text {
+  json.object()
+    .put("project_id", job.project)
+    .put("category_id", job.advice)
+    .put("worked_on", day)
+    .put("minutes", minutes)
+    .put("notes", notes)
+    .finish()
+}
+
+// Records time spent on advice.
+pub fn add_entry(job: Job, minutes: Int, notes: Str = "", day: Str = "2027-02-01") -> Int {
+  created_id(consultant().post("/entries", entry_json(job, minutes, notes, day)))
+}

@@ -12,12 +12,14 @@ import ./access { Role }
 import ./accounts
 import ./clients
 import ./database
+import ./entries
 import ./projects
 
 fn add_routes(edit router: http.Router<Text>) {
   accounts.add_routes(edit router)
   clients.add_routes(edit router)
   projects.add_routes(edit router)
+  entries.add_routes(edit router)
   router.health("/healthz", () => true)
 }
 

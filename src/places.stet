@@ -1,0 +1,32 @@
+// Finds the category that work is to be filed in.
+import error
+import server/db { Tx }
+import ./access { CategoryId, ProjectId, Staff }
+import ./books { Place }
+
+// A project that work is going to, with its categories on today's terms.
+pub type Destination { project_id: ProjectId, by_id: Map<CategoryId, Place> }
+
+pub fn destination(staff: Staff, edit tx: Tx, project_id: ProjectId) -> Destination {
+  _ = error.found(
+    tx.one<ProjectId>("select id from {access.projects(staff)} where id = {project_id}")
+  )
+
+  places = tx.all<Place>("""
+    select project.client_id, project.id as project_id, project.name as project_name,
+      category.id as category_id, category.name as category_name,
+      category.rate_cents, project.increment_minutes, project.rounding
+    from {access.projects(staff)}
+      join {access.categories(staff)} on category.project_id = project.id
+    where project.id = {project_id}
+    """)
+  Destination { project_id, by_id: Map.of(places, place => (place.category_id, copy place)) }
+}
+
+pub fn Destination.place(self, category_id: CategoryId) -> Place {
+  @by_id.get(category_id) else fail error.new(
+    422,
+    "project {@project_id.value} has no category {category_id.value}",
+    code: "unknown_category",
+  )
+}
