@@ -94,6 +94,24 @@ pub Entries is row_ids.Table {
   fn column() -> row_ids.Column { Entries.whole().ids_in("id") }
 }
 
+pub type Invoices {}
+pub type InvoiceId = Id<Invoices>
+Invoices is tables.Shared { name = "invoice" }
+
+pub Invoices is row_ids.Table {
+  Key = Int
+  fn column() -> row_ids.Column { Invoices.whole().ids_in("id") }
+}
+
+pub type Lines {}
+pub type LineId = Id<Lines>
+Lines is tables.Shared { name = "line" }
+
+pub Lines is row_ids.Table {
+  Key = Int
+  fn column() -> row_ids.Column { Lines.whole().ids_in("id") }
+}
+
 // ## What staff reach
 
 pub fn accounts(_: Consultant) -> Writable<Accounts, Everyone> { Accounts.rows() }
@@ -102,6 +120,8 @@ pub fn clients(_: Staff) -> Writable<Clients, Everyone> { Clients.rows() }
 pub fn projects(_: Staff) -> Writable<Projects, Everyone> { Projects.rows() }
 pub fn categories(_: Staff) -> Writable<Categories, Everyone> { Categories.rows() }
 pub fn entries(_: Staff) -> Writable<Entries, Everyone> { Entries.rows() }
+pub fn invoices(_: Staff) -> Writable<Invoices, Everyone> { Invoices.rows() }
+pub fn lines(_: Staff) -> Writable<Lines, Everyone> { Lines.rows() }
 
 // ## What a client sees
 
@@ -124,23 +144,24 @@ pub Viewer is verbs.Caller<Text> {
 
 pub fn as_viewer(_: Staff) -> Viewer { Viewer { scope: :every_client } }
 
-// A client isn't shown history. The notes of an entry that was moved away may be another client's.
-pub fn Viewer.entries(self) -> Rows<Entries> {
-  rows = Entries.rows().read_only()
+// Narrows a table that has a client_id to the rows of the viewer's client.
+fn Viewer.own<T: sql.Named>(self, all: Rows<T>) -> Rows<T> {
   match @scope {
-    :every_client => rows
-    :one_client(id) => rows.where("client_id = {id} and status in ('open', 'billed')")
+    :every_client => copy all
+    :one_client(id) => all.where("client_id = {id}")
   }
 }
 
-pub fn Viewer.projects(self) -> Rows<Projects> {
-  rows = Projects.rows().read_only()
-  match @scope {
-    :every_client => rows
-    :one_client(id) => rows.where("client_id = {id}")
-  }
-}
+pub fn Viewer.projects(self) -> Rows<Projects> { @own(Projects.rows().read_only()) }
+pub fn Viewer.invoices(self) -> Rows<Invoices> { @own(Invoices.rows().read_only()) }
+pub fn Viewer.lines(self) -> Rows<Lines> { @own(Lines.rows().read_only()) }
 
 pub fn Viewer.categories(self) -> Rows<Categories> {
   Categories.rows().read_only().where("project_id in (select id from {@projects()})")
+}
+
+// A client isn't shown history. The notes of an entry that was moved away may be another client's.
+pub fn Viewer.entries(self) -> Rows<Entries> {
+  rows = @own(Entries.rows().read_only())
+  if @scope is :every_client { rows } else { rows.where("status in ('open', 'billed')") }
 }

@@ -2,7 +2,7 @@
 import json { Json }
 import sql { Row }
 import time { Date }
-import ./access { CategoryId, ClientId, ProjectId }
+import ./access { CategoryId, ClientId, EntryId, ProjectId }
 import ./pricing { Minutes, Price, Terms }
 
 // Where work is filed: a category of a client's project, and the terms that it's priced on.
@@ -21,3 +21,29 @@ pub data Work is Row { place: Place, worked_on: Date, minutes: Minutes, price: P
 pub type Status = open | billed | replaced | withdrawn
 pub Status is Json
 pub Status is Row
+
+// What a line of an invoice or a correction says. It has no notes: a line can never be changed, and
+// notes have to be taken back if they turn out to be about another client.
+pub data Item is Json, Row {
+  worked_on: Date,
+  project_name: Text,
+  category_name: Text,
+  minutes: Int,
+  billed_minutes: Int,
+  rate_cents: Int,
+  amount_cents: Int,
+}
+
+pub fn Work.item(self) -> Item {
+  Item {
+    worked_on: @worked_on,
+    project_name: @place.project_name,
+    category_name: @place.category_name,
+    minutes: @minutes,
+    billed_minutes: @price.billed_minutes,
+    rate_cents: @place.terms.rate_cents,
+    amount_cents: @price.amount_cents,
+  }
+}
+
+pub data Entry is Row { id: EntryId, work: Work, status: Status }

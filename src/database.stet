@@ -1,5 +1,6 @@
 // The tables, and the rules that the database itself keeps, whichever program writes to it.
 import server/db
+import server/db_rules
 import server/idempotency_sql
 
 pub type Migrations {}
@@ -70,6 +71,67 @@ pub Migrations is db.Schema {
         create index entry_by_day on entry (worked_on, id);
         create index entry_by_client on entry (client_id, worked_on, id);
         create index entry_by_project on entry (project_id, worked_on, id)
+        """,
+    ),
+
+    // `line` is the ledger. It has each invoice's lines, and each correction.
+    db.step(
+      "create_invoice",
+      """
+        create table invoice (
+          id bigint primary key,
+          client_id bigint not null references client,
+          client_name text not null,
+          issued_at timestamptz not null,
+          line_count bigint not null,
+          total_cents bigint not null,
+          unique (client_id, id));
+        alter table entry add unique (id, client_id);
+        create table line (
+          id bigserial primary key,
+          kind text not null check (kind in ('invoiced', 'credit', 'charge')),
+          client_id bigint not null,
+          entry_id bigint not null,
+          invoice_id bigint,
+          worked_on date not null,
+          project_name text not null,
+          category_name text not null,
+          minutes bigint not null,
+          billed_minutes bigint not null,
+          rate_cents bigint not null,
+          amount_cents bigint not null,
+          check ((kind = 'invoiced') = (invoice_id is not null)),
+          foreign key (entry_id, client_id) references entry (id, client_id),
+          foreign key (client_id, invoice_id) references invoice (client_id, id));
+        create unique index charged_once_and_credited_once on line (entry_id, (kind = 'credit'));
+        create index line_by_invoice on line (invoice_id)
+        """,
+    ),
+    db_rules.on_update("invoice_is_final", "invoice", "false"),
+    db_rules.on_delete("invoice_is_kept", "invoice", "false"),
+    db_rules.on_update("line_is_final", "line", "false"),
+    db_rules.on_delete("line_is_kept", "line", "false"),
+
+    // The count stops a line from being added later, even one that costs nothing.
+    db_rules.always(
+      "invoice_adds_up",
+      "invoice",
+      """
+        line_count = (select count(*) from line where invoice_id = invoice.id)
+          and total_cents = (select sum(amount_cents) from line where invoice_id = invoice.id)
+        """,
+    ),
+
+    // A billed entry's lines come to its minutes and its price, and any other's come to nothing. An
+    // entry has at most one charge and one credit, so a credit has to be exactly what was charged.
+    db_rules.always(
+      "entry_agrees_with_ledger",
+      "entry",
+      """
+        (select coalesce(sum(minutes), 0) from line where entry_id = entry.id)
+            = (case when status = 'billed' then minutes else 0 end)
+          and (select coalesce(sum(amount_cents), 0) from line where entry_id = entry.id)
+            = (case when status = 'billed' then amount_cents else 0 end)
         """,
     ),
   ]

@@ -9,7 +9,7 @@ import server/http { Created }
 import server/row
 import server/verbs { Verbs }
 import ./access { CategoryId, ClientId, EntryId, ProjectId, Staff, Viewer }
-import ./books { Status }
+import ./books { Entry, Status }
 import ./fields { Day, Notes, Paging }
 import ./places
 import ./pricing { Minutes, Rounding }
@@ -41,7 +41,8 @@ pub data EntryView is Json, Row {
   status: Status,
 }
 
-fn views(viewer: Viewer) -> sql.Rows<EntryView> {
+// The viewer's entries, with the names that their projects and categories have now.
+pub fn rows(viewer: Viewer) -> sql.Rows<Entry> {
   """
     select entry.*, project.name as project_name, category.name as category_name
     from {viewer.entries()}
@@ -51,7 +52,7 @@ fn views(viewer: Viewer) -> sql.Rows<EntryView> {
 }
 
 fn show(viewer: Viewer, edit tx: Tx, id: EntryId) -> EntryView {
-  error.found(tx.find<EntryView>(views(viewer), id))
+  error.found(tx.find<EntryView>(rows(viewer), id))
 }
 
 pub data Filter is http.Query {
@@ -64,17 +65,17 @@ pub data Filter is http.Query {
 
 // The latest work comes first. History is left out unless the filter asks for it.
 pub fn page(viewer: Viewer, edit tx: Tx, filter: Filter, wanted: PageRequest) -> Page<EntryView> {
-  var rows = views(viewer)
-  rows = match filter.status {
-    some(status) => rows.where("status = {status}")
-    none => rows.where("status in ('open', 'billed')")
+  var found = rows(viewer)
+  found = match filter.status {
+    some(status) => found.where("status = {status}")
+    none => found.where("status in ('open', 'billed')")
   }
 
-  if filter.client_id is some(id) { rows = rows.where("client_id = {id}") }
-  if filter.project_id is some(id) { rows = rows.where("project_id = {id}") }
-  if filter.since is some(day) { rows = rows.where("worked_on >= {day}") }
-  if filter.through is some(day) { rows = rows.where("worked_on <= {day}") }
-  tx.page<EntryView>(rows, "worked_on desc, id desc", wanted)
+  if filter.client_id is some(id) { found = found.where("client_id = {id}") }
+  if filter.project_id is some(id) { found = found.where("project_id = {id}") }
+  if filter.since is some(day) { found = found.where("worked_on >= {day}") }
+  if filter.through is some(day) { found = found.where("worked_on <= {day}") }
+  tx.page<EntryView>(found, "worked_on desc, id desc", wanted)
 }
 
 fn list(viewer: Viewer, edit tx: Tx, filter: Filter, paging: Paging) -> Page<EntryView> {

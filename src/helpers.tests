@@ -91,3 +91,7 @@ pub fn entry_json(job: Job, minutes: Int, notes: Str = "", day: Str = "2027-02-0
 pub fn add_entry(job: Job, minutes: Int, notes: Str = "", day: Str = "2027-02-01") -> Int {
   created_id(consultant().post("/entries", entry_json(job, minutes, notes, day)))
 }
+
+pub fn issue_invoice(client_id: Int) -> Int {
+  created_id(consultant().post("/invoices", json.object().put("client_id", client_id).finish()))
+}

@@ -13,6 +13,7 @@ import ./accounts
 import ./clients
 import ./database
 import ./entries
+import ./invoices
 import ./projects
 
 fn add_routes(edit router: http.Router<Text>) {
@@ -20,6 +21,7 @@ fn add_routes(edit router: http.Router<Text>) {
   clients.add_routes(edit router)
   projects.add_routes(edit router)
   entries.add_routes(edit router)
+  invoices.add_routes(edit router)
   router.health("/healthz", () => true)
 }
 
