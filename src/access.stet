@@ -112,6 +112,18 @@ pub Lines is row_ids.Table {
   fn column() -> row_ids.Column { Lines.whole().ids_in("id") }
 }
 
+pub type Refilings {}
+pub type RefilingId = Id<Refilings>
+Refilings is tables.Shared { name = "refiling" }
+
+pub Refilings is row_ids.Table {
+  Key = Int
+  fn column() -> row_ids.Column { Refilings.whole().ids_in("id") }
+}
+
+pub type Replacements {}
+Replacements is tables.Shared { name = "replacement" }
+
 // ## What staff reach
 
 pub fn accounts(_: Consultant) -> Writable<Accounts, Everyone> { Accounts.rows() }
@@ -122,6 +134,8 @@ pub fn categories(_: Staff) -> Writable<Categories, Everyone> { Categories.rows(
 pub fn entries(_: Staff) -> Writable<Entries, Everyone> { Entries.rows() }
 pub fn invoices(_: Staff) -> Writable<Invoices, Everyone> { Invoices.rows() }
 pub fn lines(_: Staff) -> Writable<Lines, Everyone> { Lines.rows() }
+pub fn refilings(_: Staff) -> Writable<Refilings, Everyone> { Refilings.rows() }
+pub fn replacements(_: Staff) -> Writable<Replacements, Everyone> { Replacements.rows() }
 
 // ## What a client sees
 

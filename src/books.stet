@@ -47,3 +47,8 @@ pub fn Work.item(self) -> Item {
 }
 
 pub data Entry is Row { id: EntryId, work: Work, status: Status }
+
+// A correction takes back what an entry was charged, or charges for one that took its place.
+pub type CorrectionKind = credit | charge
+pub CorrectionKind is Json
+pub CorrectionKind is Row

@@ -134,5 +134,55 @@ pub Migrations is db.Schema {
             = (case when status = 'billed' then amount_cents else 0 end)
         """,
     ),
+
+    // A replacement ties some old entries to their new ones, and to the corrections for both.
+    db.step(
+      "create_refiling",
+      """
+        create table refiling (
+          id bigserial primary key,
+          kind text not null,
+          reason text not null,
+          account_id bigint not null references account,
+          made_at timestamptz not null,
+          minutes bigint not null,
+          credited_cents bigint not null,
+          charged_cents bigint not null);
+        create table replacement (
+          id bigserial primary key,
+          refiling_id bigint not null references refiling);
+        create index replacement_by_refiling on replacement (refiling_id);
+        alter table entry
+          add made_in bigint references replacement,
+          add replaced_in bigint references replacement,
+          add check ((status = 'replaced') = (replaced_in is not null));
+        create index entry_by_made_in on entry (made_in);
+        create index entry_by_replaced_in on entry (replaced_in);
+        alter table line
+          add replacement_id bigint references replacement,
+          add issued_at timestamptz,
+          add corrects_invoice_id bigint,
+          add check ((kind = 'invoiced') = (replacement_id is null)),
+          add check ((kind = 'invoiced') = (issued_at is null)),
+          add foreign key (client_id, corrects_invoice_id) references invoice (client_id, id);
+        create index line_by_replacement on line (replacement_id);
+        create index line_by_client on line (client_id, id)
+        """,
+    ),
+    db_rules.always(
+      "replacement_keeps_minutes",
+      "replacement",
+      """
+        (select sum(minutes) from entry where made_in = replacement.id)
+          = (select sum(minutes) from entry where replaced_in = replacement.id)
+        """,
+    ),
+    db_rules.always(
+      "corrections_are_paired",
+      "replacement",
+      """
+        (select coalesce(sum(minutes), 0) from line where replacement_id = replacement.id) = 0
+        """,
+    ),
   ]
 }

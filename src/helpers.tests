@@ -95,3 +95,15 @@ pub fn add_entry(job: Job, minutes: Int, notes: Str = "", day: Str = "2027-02-01
 pub fn issue_invoice(client_id: Int) -> Int {
   created_id(consultant().post("/invoices", json.object().put("client_id", client_id).finish()))
 }
+
+pub fn move_json(entry_ids: [Int], project_id: Int) -> Text {
+  entries = entry_ids.map(id => "\{\"id\":{id}}").join(",")
+  "\{\"entries\":[{entries}],\"project_id\":{project_id}}"
+}
+
+// Returns the id of the entry that takes its place.
+pub fn move_entry(entry_id: Int, project_id: Int) -> Int {
+  moved = consultant().post("/moves", move_json([entry_id], project_id))
+  expect moved.status() == 201
+  moved.int_at("replacements.0.new_entry_ids.0")
+}

@@ -15,6 +15,7 @@ import ./database
 import ./entries
 import ./invoices
 import ./projects
+import ./refile
 
 fn add_routes(edit router: http.Router<Text>) {
   accounts.add_routes(edit router)
@@ -22,6 +23,7 @@ fn add_routes(edit router: http.Router<Text>) {
   projects.add_routes(edit router)
   entries.add_routes(edit router)
   invoices.add_routes(edit router)
+  refile.add_routes(edit router)
   router.health("/healthz", () => true)
 }
 

@@ -1,11 +1,16 @@
 // Finds the category that work is to be filed in.
 import error
+import unicode
 import server/db { Tx }
 import ./access { CategoryId, ProjectId, Staff }
 import ./books { Place }
 
 // A project that work is going to, with its categories on today's terms.
-pub type Destination { project_id: ProjectId, by_id: Map<CategoryId, Place> }
+pub type Destination {
+  project_id: ProjectId,
+  by_id: Map<CategoryId, Place>,
+  by_name: Map<Text, CategoryId>,
+}
 
 pub fn destination(staff: Staff, edit tx: Tx, project_id: ProjectId) -> Destination {
   _ = error.found(
@@ -20,7 +25,11 @@ pub fn destination(staff: Staff, edit tx: Tx, project_id: ProjectId) -> Destinat
       join {access.categories(staff)} on category.project_id = project.id
     where project.id = {project_id}
     """)
-  Destination { project_id, by_id: Map.of(places, place => (place.category_id, copy place)) }
+  Destination {
+    project_id,
+    by_id: Map.of(places, place => (place.category_id, copy place)),
+    by_name: Map.of(places, place => (unicode.name_key(place.category_name), place.category_id)),
+  }
 }
 
 pub fn Destination.place(self, category_id: CategoryId) -> Place {
@@ -28,5 +37,20 @@ pub fn Destination.place(self, category_id: CategoryId) -> Place {
     422,
     "project {@project_id.value} has no category {category_id.value}",
     code: "unknown_category",
+  )
+}
+
+// Maps the category that work is in now to one of the destination's: the one that was chosen, or
+// else the one of the same name. Nothing is guessed, since the category sets the rate.
+pub fn Destination.place_for(self, source: Place, chosen: CategoryId?) -> Place {
+  same_name = @by_name.get(unicode.name_key(source.category_name))
+  @place(
+    chosen
+      else same_name
+      else fail error.new(
+        422,
+        "choose a category of project {@project_id.value} for category {source.category_id.value}",
+        code: "unmapped_category",
+      )
   )
 }

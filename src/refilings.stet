@@ -1,0 +1,218 @@
+// Saves a refiling, and shows it to staff. A refiling is one request, which has a replacement for
+// each group of entries that it changes. It names both sides of a move, so no client may see it.
+import error
+import format
+import json { Json }
+import sql { Row }
+import time { Date }
+import server/db { Tx }
+import server/row
+import ./access {
+  AccountId, CategoryId, ClientId, EntryId, InvoiceId, ProjectId, RefilingId, Staff,
+}
+import ./books { CorrectionKind, Entry, Item, Status }
+import ./entries
+import ./pricing { Price, Terms }
+import ./replacing { Charged, New, Old, Part, Refusal }
+
+pub type Kind = move | split | combination | merge
+pub Kind is Json
+pub Kind is Row
+
+// ## Reading the entries to replace
+
+data ChargedLine is Row { entry_id: EntryId, charged: Charged }
+
+fn with_charges(staff: Staff, edit tx: Tx, found: [Entry]) -> List<Old> {
+  ids = found.map(entry => entry.id)
+  lines = tx.all<ChargedLine>("select * from {access.lines(staff)} where entry_id = any({ids})")
+  charges = Map.of(lines, line => (line.entry_id, copy line.charged))
+  found.map(entry => Old { id: entry.id, work: entry.work, charged: charges.get(entry.id) })
+}
+
+// Returns these entries in the order given. Each has to be open or billed.
+pub fn current_entries(staff: Staff, edit tx: Tx, ids: [EntryId]) -> List<Old> {
+  error.check(Set.of(ids).size == ids.size, "an entry is listed twice", code: "repeated_entry")
+  rows = entries.rows(access.as_viewer(staff))
+  found = Map.of(tx.all<Entry>("select * from {rows} where id = any({ids})"), entry => {
+    (entry.id, copy entry)
+  })
+
+  var listed = List<Entry>()
+  for id in ids {
+    entry = found.get(id) else fail error.not_found("there's no entry {id.value}")
+    if entry.status is :replaced | :withdrawn {
+      fail error.conflict("entry {id.value} is {entry.status}", code: "not_current")
+    }
+
+    listed.push(entry)
+  }
+
+  with_charges(staff, edit tx, listed)
+}
+
+// ## Saving
+
+// Entries to replace, and the parts that take their place.
+pub data Step { olds: List<Old>, parts: List<Part> }
+
+fn refusal_error(refusal: Refusal, id: Int) -> error.Error {
+  match refusal {
+    :minutes_differ =>
+      error.new(422, "the parts must add up to the minutes of entry {id}", code: "minutes_differ")
+    :days_differ => error.new(422, "the entries must be of one day", code: "days_differ")
+    :partly_billed =>
+      error.conflict("the entries must be all open or all billed", code: "partly_billed")
+    :already_there => error.conflict("entry {id} is already there", code: "already_there")
+  }
+}
+
+data EntryRow is Row {
+  id: EntryId,
+  made_in: Int,
+  status: Status,
+  client_id: ClientId,
+  project_id: ProjectId,
+  category_id: CategoryId,
+  worked_on: Date,
+  minutes: Int,
+  notes: Text,
+  terms: Terms,
+  price: Price,
+}
+
+fn entry_row(id: EntryId, made_in: Int, new: New) -> EntryRow {
+  work = new.work
+  EntryRow {
+    id,
+    made_in,
+    status: if new.charge is none { :open } else { :billed },
+    client_id: work.place.client_id,
+    project_id: work.place.project_id,
+    category_id: work.place.category_id,
+    worked_on: work.worked_on,
+    minutes: work.minutes,
+    notes: work.notes,
+    terms: work.place.terms,
+    price: work.price,
+  }
+}
+
+data CorrectionRow is Row {
+  kind: CorrectionKind,
+  replacement_id: Int,
+  issued_at: Moment,
+  client_id: ClientId,
+  entry_id: EntryId,
+  corrects_invoice_id: InvoiceId?,
+  item: Item,
+}
+
+// `credited_cents` is negative, as each credit is.
+pub data Summary is Json, Row {
+  id: RefilingId,
+  kind: Kind,
+  reason: Text,
+  account_id: AccountId,
+  made_at: Moment,
+  minutes: Int,
+  credited_cents: Int,
+  charged_cents: Int,
+}
+
+pub data Replacement is Json, Row {
+  id: Int,
+  old_entry_ids: List<EntryId>,
+  new_entry_ids: List<EntryId>,
+}
+
+pub data Refiling is Json { summary: format.Flat<Summary>, replacements: List<Replacement> }
+
+// Every refiling is saved here. If any step is refused, nothing is.
+pub fn save(staff: Staff, edit tx: Tx, kind: Kind, reason: Str, steps: [Step]) -> Refiling {
+  outcomes = steps.map(step => {
+    replacing.replace_entries(step.olds, step.parts) catch refusal {
+      fail refusal_error(refusal, step.olds[0].id.value)
+    }
+  })
+
+  minutes = outcomes.sum(outcome => outcome.new.sum(new => Int(new.work.minutes)))
+  credited = outcomes.sum(outcome => outcome.credits.sum(credit => credit.item.amount_cents))
+  charged = outcomes.sum(outcome => outcome.new.sum(new => new.charge?.amount_cents else 0))
+  summary = row.required(tx.execute_one<Summary>("""
+    insert into {access.refilings(staff)}
+      (kind, reason, account_id, made_at, minutes, credited_cents, charged_cents)
+    values ({kind}, {reason}, {staff.id}::text::bigint, now(), {minutes}, {credited}, {charged})
+    returning *
+    """))
+
+  replacement_ids = tx.execute_all<Int>("""
+    insert into {access.replacements(staff)} (refiling_id)
+    select {summary.id} from generate_series(1, {steps.size}) returning id
+    """)
+  new_count = outcomes.sum(outcome => outcome.new.size)
+  entry_ids =
+    tx.execute_all<EntryId>("select nextval('entry_id_seq') from generate_series(1, {new_count})")
+
+  var new_entries = List<EntryRow>(), corrections = List<CorrectionRow>()
+  for at, outcome in outcomes {
+    (replacement_id, issued_at) = (replacement_ids[at], summary.made_at)
+    for credit in outcome.credits {
+      corrections.push(CorrectionRow {
+        kind: :credit,
+        replacement_id,
+        issued_at,
+        client_id: credit.client_id,
+        entry_id: credit.entry_id,
+        corrects_invoice_id: credit.invoice_id,
+        item: credit.item,
+      })
+    }
+
+    for new in outcome.new {
+      entry_id = entry_ids[new_entries.size]
+      new_entries.push(entry_row(entry_id, replacement_id, new))
+      item = new.charge else continue
+      corrections.push(CorrectionRow {
+        kind: :charge,
+        replacement_id,
+        issued_at,
+        client_id: new.work.place.client_id,
+        entry_id,
+        corrects_invoice_id: none,
+        item,
+      })
+    }
+  }
+
+  retire(staff, edit tx, steps, replacement_ids)
+  _ = tx.insert_all(access.entries(staff), new_entries)
+  _ = tx.insert_all(access.lines(staff), corrections)
+  show(staff, edit tx, summary.id)
+}
+
+fn retire(staff: Staff, edit tx: Tx, steps: [Step], replacement_ids: [Int]) {
+  for at, step in steps {
+    ids = step.olds.map(entry => entry.id)
+    tx.execute("""
+      update {access.entries(staff)} set status = 'replaced', replaced_in = {replacement_ids[at]}
+      where id = any({ids})
+      """)
+  }
+}
+
+// ## Showing
+
+fn show(staff: Staff, edit tx: Tx, id: RefilingId) -> Refiling {
+  summary = error.found(tx.find<Summary>(access.refilings(staff), id))
+  all = access.entries(staff)
+  replacements = tx.all<Replacement>("""
+    select id,
+      array(select entry.id from {all} where entry.replaced_in = replacement.id order by entry.id)
+        as old_entry_ids,
+      array(select entry.id from {all} where entry.made_in = replacement.id order by entry.id)
+        as new_entry_ids
+    from {access.replacements(staff)} where refiling_id = {id} order by id
+    """)
+  Refiling { summary: format.Flat(summary), replacements }
+}
