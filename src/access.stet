@@ -179,3 +179,9 @@ pub fn Viewer.entries(self) -> Rows<Entries> {
   rows = @own(Entries.rows().read_only())
   if @scope is :every_client { rows } else { rows.where("status in ('open', 'billed')") }
 }
+
+// Only staff may look things up by refiling.
+pub fn Viewer.replacements_of(self, refiling_id: RefilingId) -> Rows<Replacements> {
+  if @scope is not :every_client { fail error.forbidden() }
+  Replacements.rows().read_only().where("refiling_id = {refiling_id}")
+}

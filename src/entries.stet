@@ -8,7 +8,7 @@ import server/db { Page, PageRequest, Tx }
 import server/http { Created }
 import server/row
 import server/verbs { Verbs }
-import ./access { CategoryId, ClientId, EntryId, ProjectId, Staff, Viewer }
+import ./access { CategoryId, ClientId, EntryId, ProjectId, RefilingId, Staff, Viewer }
 import ./books { Entry, Status }
 import ./fields { Day, Notes, Paging }
 import ./places
@@ -58,6 +58,7 @@ fn show(viewer: Viewer, edit tx: Tx, id: EntryId) -> EntryView {
 pub data Filter is http.Query {
   client_id: ClientId? = none,
   project_id: ProjectId? = none,
+  refiling_id: RefilingId? = none,  // The refiling that made them.
   status: Status? = none,
   since: Day? = none,
   through: Day? = none,
@@ -75,6 +76,11 @@ pub fn page(viewer: Viewer, edit tx: Tx, filter: Filter, wanted: PageRequest) ->
   if filter.project_id is some(id) { found = found.where("project_id = {id}") }
   if filter.since is some(day) { found = found.where("worked_on >= {day}") }
   if filter.through is some(day) { found = found.where("worked_on <= {day}") }
+  if filter.refiling_id is some(id) {
+    made = viewer.entries().where("made_in in (select id from {viewer.replacements_of(id)})")
+    found = found.where("id in (select id from {made})")
+  }
+
   tx.page<EntryView>(found, "worked_on desc, id desc", wanted)
 }
 

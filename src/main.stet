@@ -11,11 +11,13 @@ import server/http
 import ./access { Role }
 import ./accounts
 import ./clients
+import ./corrections
 import ./database
 import ./entries
 import ./invoices
 import ./projects
 import ./refile
+import ./refilings
 
 fn add_routes(edit router: http.Router<Text>) {
   accounts.add_routes(edit router)
@@ -24,6 +26,8 @@ fn add_routes(edit router: http.Router<Text>) {
   entries.add_routes(edit router)
   invoices.add_routes(edit router)
   refile.add_routes(edit router)
+  refilings.add_routes(edit router)
+  corrections.add_routes(edit router)
   router.health("/healthz", () => true)
 }
 

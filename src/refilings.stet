@@ -5,15 +5,23 @@ import format
 import json { Json }
 import sql { Row }
 import time { Date }
-import server/db { Tx }
+import server/db { Page, Tx }
+import server/http
 import server/row
+import server/verbs { Verbs }
 import ./access {
   AccountId, CategoryId, ClientId, EntryId, InvoiceId, ProjectId, RefilingId, Staff,
 }
 import ./books { CorrectionKind, Entry, Item, Status }
 import ./entries
+import ./fields { Paging }
 import ./pricing { Price, Terms }
 import ./replacing { Charged, New, Old, Part, Refusal }
+
+pub fn add_routes(edit router: http.Router<Text>) {
+  router.read("GET /refilings", list)
+  router.query("GET /refilings/:id", show)
+}
 
 pub type Kind = move | split | combination | merge
 pub Kind is Json
@@ -215,4 +223,21 @@ fn show(staff: Staff, edit tx: Tx, id: RefilingId) -> Refiling {
     from {access.replacements(staff)} where refiling_id = {id} order by id
     """)
   Refiling { summary: format.Flat(summary), replacements }
+}
+
+// With an entry's id, this lists the refiling that made the entry and the one that replaced it.
+data Filter is http.Query { entry_id: EntryId? = none }
+
+fn list(staff: Staff, filter: Filter, paging: Paging) -> Page<Summary> {
+  var rows = access.refilings(staff).read_only()
+  if filter.entry_id is some(entry_id) {
+    rows = rows.where("""
+      id in (
+        select replacement.refiling_id from {access.entries(staff)}
+          join {access.replacements(staff)} on replacement.id in (entry.made_in, entry.replaced_in)
+        where entry.id = {entry_id})
+      """)
+  }
+
+  db.page<Summary>(rows, "id desc", paging.page())
 }
