@@ -1,15 +1,21 @@
 // The routes that refile work. Each reads its request as steps, which refilings.save carries out.
+import error
 import json { Json }
 import server/db { Tx }
 import server/http { Created }
 import server/verbs { Verbs }
 import ./access { CategoryId, EntryId, ProjectId, Staff }
 import ./fields { Notes }
-import ./places
+import ./places { Destination }
+import ./pricing { Minutes }
 import ./refilings { Refiling, Step }
 import ./replacing { Part }
 
-pub fn add_routes(edit router: http.Router<Text>) { router.change("POST /moves", move_entries) }
+pub fn add_routes(edit router: http.Router<Text>) {
+  router.change("POST /moves", move_entries)
+  router.change("POST /splits", split_entry)
+  router.change("POST /combinations", combine_entries)
+}
 
 data Moved is Json { id: EntryId, category_id: CategoryId? = none, notes: Notes? = none }
 type MovedList = List<Moved> where not it.is_empty(), "can't be empty"
@@ -27,4 +33,57 @@ fn move_entries(staff: Staff, edit tx: Tx, request: Move) -> Created<Refiling> {
   }
 
   Created(refilings.save(staff, edit tx, :move, request.reason, steps))
+}
+
+// Notes are required here and in a combination, since the old ones don't describe the new entry.
+// A part stays in the entry's project unless it names another.
+data SplitPart is Json {
+  minutes: Minutes,
+  notes: Notes,
+  project_id: ProjectId? = none,
+  category_id: CategoryId? = none,
+}
+
+type SplitParts = List<SplitPart> where 2 <= it.size <= 1000, "must have 2 to 1000 parts"
+data Split is Json { entry_id: EntryId, parts: SplitParts, reason: Notes = "" }
+
+fn split_entry(staff: Staff, edit tx: Tx, request: Split) -> Created<Refiling> {
+  olds = refilings.current_entries(staff, edit tx, [request.entry_id])
+  source = olds[0].work.place
+  var destinations = Map<ProjectId, Destination>(), parts = List<Part>()
+  for part in request.parts {
+    project_id = part.project_id else source.project_id
+    destination = destinations.get_or_insert_by(project_id, () => {
+      places.destination(staff, edit tx, project_id)
+    })
+
+    place = destination.place_for(source, part.category_id)
+    parts.push(Part { place, minutes: part.minutes, notes: part.notes })
+  }
+
+  Created(refilings.save(staff, edit tx, :split, request.reason, [Step { olds, parts }]))
+}
+
+type CombinedIds = List<EntryId> where it.size >= 2, "must have at least 2 entries"
+
+data Combination is Json {
+  entry_ids: CombinedIds,
+  project_id: ProjectId,
+  category_id: CategoryId? = none,
+  notes: Notes,
+  reason: Notes = "",
+}
+
+fn combine_entries(staff: Staff, edit tx: Tx, request: Combination) -> Created<Refiling> {
+  olds = refilings.current_entries(staff, edit tx, request.entry_ids)
+  destination = places.destination(staff, edit tx, request.project_id)
+  mapped = olds.map(entry => destination.place_for(entry.work.place, request.category_id))
+  if mapped.any(place => place.category_id != mapped[0].category_id) {
+    fail error.new(422, "choose one category for the entries", code: "unmapped_category")
+  }
+
+  minutes = Minutes.of(olds.sum(entry => Int(entry.work.minutes)))
+    else fail error.new(422, "that's too many minutes for one entry", code: "too_long")
+  parts = [Part { place: mapped[0], minutes, notes: request.notes }]
+  Created(refilings.save(staff, edit tx, :combination, request.reason, [Step { olds, parts }]))
 }

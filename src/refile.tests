@@ -1,7 +1,7 @@
 import keys
-import server/scenarios
+import server/scenarios { Reply }
 import ./helpers {
-  acme_audit, add_bookkeeper, add_category, add_entry, add_project, bolt_launch, consultant,
+  Job, acme_audit, add_bookkeeper, add_category, add_entry, add_project, bolt_launch, consultant,
   fake_keys, issue_invoice, move_entry, move_json, with_server,
 }
 
@@ -67,5 +67,61 @@ test "a move that makes no sense is refused" {
     expect staff.post("/moves", move_json([id, 9], launch.project)).status() == 404
     expect staff.post("/moves", move_json([id], 9)).status() == 404
     expect staff.post("/moves", move_json([id], audit.project)).text_at("code") == "already_there"
+  })
+}
+
+test "a split keeps the minutes, and the part that stays keeps its rate" {
+  with_server(() => {
+    (staff, audit, _) = (consultant(), acme_audit(), bolt_launch())
+    _ = (add_entry(audit, 90), issue_invoice(audit.client))
+    _ = staff.patch("/categories/{audit.advice}", `{"rate_cents":50000}`)
+
+    request = `{"entry_id":1,"parts":[{"minutes":60,"notes":"Ledger"},`
+      + `{"minutes":30,"notes":"Plan","project_id":2}]}`
+    expect staff.post("/splits", request.replace("30", "29")).text_at("code") == "minutes_differ"
+    expect staff.post("/splits", request.replace("30", "31")).text_at("code") == "minutes_differ"
+    expect staff.post("/splits", request.replace("30", "0")).status() == 400
+
+    split = staff.post("/splits", request)
+    expect split.json_at("replacements") == `[{"id":1,"old_entry_ids":[1],"new_entry_ids":[2,3]}]`
+    expect split.int_at("credited_cents") == -18_000
+    expect staff.get("/entries/2").int_at("amount_cents") == 12_000
+    expect staff.get("/entries/3").int_at("amount_cents") == 4500
+    expect staff.get("/entries/3").text_at("notes") == "Plan"
+    expect staff.get("/corrections").int_at("items.size") == 3
+  })
+}
+
+fn combine(entry_ids: [Int], project_id: Int) -> Reply {
+  request = json.object().put("entry_ids", entry_ids).put("project_id", project_id).put("notes", "")
+  consultant().post("/combinations", request.finish())
+}
+
+test "combined entries are rounded once, and each is credited" {
+  with_server(() => {
+    (audit, launch) = (acme_audit(), bolt_launch())
+    ids = [add_entry(audit, 5), add_entry(audit, 5), add_entry(launch, 5)]
+    _ = issue_invoice(audit.client)
+    expect combine(ids, audit.project).text_at("code") == "partly_billed"
+
+    _ = issue_invoice(launch.client)
+    combined = combine(ids, audit.project)
+    expect combined.int_at("minutes") == 15 and combined.int_at("charged_cents") == 3000
+    expect combined.int_at("credited_cents") == -(3000 + 3000 + 900)
+  })
+}
+
+test "only one day's entries of one category are combined, up to the longest entry" {
+  with_server(() => {
+    audit = acme_audit()
+    id = add_entry(audit, 5)
+    for (other, code) in [
+      (add_entry(audit, 5, day: "2027-02-02"), "days_differ"),
+      (add_entry(Job { ..audit, advice: audit.travel }, 5), "unmapped_category"),
+      (add_entry(audit, 100_000), "too_long"),
+      (id, "repeated_entry"),
+    ] {
+      expect combine([id, other], audit.project).text_at("code") == code
+    }
   })
 }
