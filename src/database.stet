@@ -184,5 +184,14 @@ pub Migrations is db.Schema {
         (select coalesce(sum(minutes), 0) from line where replacement_id = replacement.id) = 0
         """,
     ),
+    db.step("add_merged_into", "alter table project add merged_into_id bigint references project"),
+    db_rules.always(
+      "merged_project_is_empty",
+      "project",
+      """
+        merged_into_id is null
+          or not exists (select from entry where project_id = project.id and status in ('open', 'billed'))
+        """,
+    ),
   ]
 }

@@ -107,3 +107,7 @@ pub fn move_entry(entry_id: Int, project_id: Int) -> Int {
   expect moved.status() == 201
   moved.int_at("replacements.0.new_entry_ids.0")
 }
+
+pub fn merge_json(project_id: Int, into_project_id: Int) -> Text {
+  json.object().put("project_id", project_id).put("into_project_id", into_project_id).finish()
+}

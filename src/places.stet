@@ -5,7 +5,7 @@ import server/db { Tx }
 import ./access { CategoryId, ProjectId, Staff }
 import ./books { Place }
 
-// A project that work is going to, with its categories on today's terms.
+// A project that can take work, with its categories on today's terms.
 pub type Destination {
   project_id: ProjectId,
   by_id: Map<CategoryId, Place>,
@@ -13,9 +13,14 @@ pub type Destination {
 }
 
 pub fn destination(staff: Staff, edit tx: Tx, project_id: ProjectId) -> Destination {
-  _ = error.found(
-    tx.one<ProjectId>("select id from {access.projects(staff)} where id = {project_id}")
+  is_merged = error.found(
+    tx.one<Bool>(
+      "select merged_into_id is not null from {access.projects(staff)} where id = {project_id}"
+    )
   )
+  if is_merged {
+    fail error.conflict("project {project_id.value} was merged into another", code: "merged")
+  }
 
   places = tx.all<Place>("""
     select project.client_id, project.id as project_id, project.name as project_name,

@@ -30,6 +30,7 @@ data Project is Json, Row {
   name: Text,
   increment_minutes: Increment,
   rounding: Rounding,
+  merged_into_id: ProjectId?,
 }
 
 data NewProject is Json {

@@ -15,6 +15,7 @@ pub fn add_routes(edit router: http.Router<Text>) {
   router.change("POST /moves", move_entries)
   router.change("POST /splits", split_entry)
   router.change("POST /combinations", combine_entries)
+  router.change("POST /merges", merge_projects)
 }
 
 data Moved is Json { id: EntryId, category_id: CategoryId? = none, notes: Notes? = none }
@@ -86,4 +87,39 @@ fn combine_entries(staff: Staff, edit tx: Tx, request: Combination) -> Created<R
     else fail error.new(422, "that's too many minutes for one entry", code: "too_long")
   parts = [Part { place: mapped[0], minutes, notes: request.notes }]
   Created(refilings.save(staff, edit tx, :combination, request.reason, [Step { olds, parts }]))
+}
+
+data Mapping is Json { from_id: CategoryId, to_id: CategoryId }
+
+data Merge is Json {
+  project_id: ProjectId,
+  into_project_id: ProjectId,
+  category_map: List<Mapping> = [],
+  reason: Notes = "",
+}
+
+// Moves all of a project's work to another, and closes it.
+fn merge_projects(staff: Staff, edit tx: Tx, request: Merge) -> Created<Refiling> {
+  (project_id, into_id) = (request.project_id, request.into_project_id)
+  error.check(project_id != into_id, "a project can't be merged into itself", code: "same_project")
+  source = places.destination(staff, edit tx, project_id)
+  destination = places.destination(staff, edit tx, into_id)
+
+  var chosen = Map<CategoryId, CategoryId>()
+  for mapping in request.category_map {
+    source_id = source.place(mapping.from_id).category_id
+    error.check(not chosen.has(source_id), "a category is mapped twice", code: "repeated_category")
+    chosen[source_id] = destination.place(mapping.to_id).category_id
+  }
+
+  steps = refilings.project_entries(staff, edit tx, project_id).map(entry => {
+    work = entry.work
+    place = destination.place_for(work.place, chosen.get(work.place.category_id))
+    Step { olds: [entry], parts: [Part { place, minutes: work.minutes, notes: none }] }
+  })
+
+  tx.must_change(
+    "update {access.projects(staff)} set merged_into_id = {into_id} where id = {project_id}"
+  )
+  Created(refilings.save(staff, edit tx, :merge, request.reason, steps))
 }

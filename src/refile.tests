@@ -2,7 +2,7 @@ import keys
 import server/scenarios { Reply }
 import ./helpers {
   Job, acme_audit, add_bookkeeper, add_category, add_entry, add_project, bolt_launch, consultant,
-  fake_keys, issue_invoice, move_entry, move_json, with_server,
+  entry_json, fake_keys, issue_invoice, merge_json, move_entry, move_json, with_server,
 }
 
 with scenarios
@@ -123,5 +123,54 @@ test "only one day's entries of one category are combined, up to the longest ent
     ] {
       expect combine([id, other], audit.project).text_at("code") == code
     }
+  })
+}
+
+test "a merge reprices open work, corrects invoiced work, and closes the project" {
+  with_server(() => {
+    (staff, audit, launch) = (consultant(), acme_audit(), bolt_launch())
+    _ = (add_entry(audit, 50), issue_invoice(audit.client))
+    _ = add_entry(Job { ..audit, advice: audit.travel }, 20)
+    _ = staff.delete("/entries/{add_entry(audit, 5)}")
+
+    merged = staff.post("/merges", merge_json(audit.project, launch.project))
+    expect merged.int_at("minutes") == 70 and merged.int_at("replacements.size") == 2
+    expect merged.int_at("credited_cents") == -12_000 and merged.int_at("charged_cents") == 7200
+    expect staff.get("/invoices/{issue_invoice(launch.client)}").int_at("total_cents") == 1350
+    expect staff.get("/entries?project_id={audit.project}").int_at("items.size") == 0
+
+    expect staff.get("/projects/{audit.project}").int_at("merged_into_id") == launch.project
+    expect staff.post("/entries", entry_json(audit, 5)).text_at("code") == "merged"
+    expect staff.post("/merges", merge_json(launch.project, audit.project)).status() == 409
+    expect staff.post("/merges", merge_json(launch.project, launch.project)).status() == 400
+  })
+}
+
+test "a merge needs a place for each category that has work, and checks its map" {
+  with_server(() => {
+    (staff, audit) = (consultant(), acme_audit())
+    tax = add_project(audit.client, "Tax")
+    _ = (add_category(tax, "Filing", 6000), add_entry(audit, 50, "Call"))
+    request = `{"project_id":1,"into_project_id":2,"category_map":MAP}`
+    for (map, code) in [
+      (`[]`, "unmapped_category"),
+      (`[{"from_id":1,"to_id":2}]`, "unknown_category"),
+      (`[{"from_id":3,"to_id":3}]`, "unknown_category"),
+      (`[{"from_id":1,"to_id":3},{"from_id":1,"to_id":3}]`, "repeated_category"),
+    ] {
+      expect staff.post("/merges", request.replace("MAP", map)).text_at("code") == code
+    }
+
+    expect staff.post("/merges", request.replace("MAP", `[{"from_id":1,"to_id":3}]`)).status()
+      == 201
+    entry = staff.get("/entries/2")
+    expect entry.text_at("category_name") == "Filing" and entry.text_at("notes") == "Call"
+  })
+}
+
+test "a project with no work can be merged" {
+  with_server(() => {
+    merged = consultant().post("/merges", merge_json(acme_audit().project, bolt_launch().project))
+    expect merged.int_at("minutes") == 0 and merged.int_at("replacements.size") == 0
   })
 }

@@ -59,6 +59,15 @@ pub fn current_entries(staff: Staff, edit tx: Tx, ids: [EntryId]) -> List<Old> {
   with_charges(staff, edit tx, listed)
 }
 
+// Returns all of a project's open and billed entries.
+pub fn project_entries(staff: Staff, edit tx: Tx, project_id: ProjectId) -> List<Old> {
+  found = tx.all<Entry>("""
+    select * from {entries.rows(access.as_viewer(staff))}
+    where project_id = {project_id} and status in ('open', 'billed') order by worked_on, id
+    """)
+  with_charges(staff, edit tx, found)
+}
+
 // ## Saving
 
 // Entries to replace, and the parts that take their place.
