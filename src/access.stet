@@ -158,6 +158,11 @@ pub Viewer is verbs.Caller<Text> {
 
 pub fn as_viewer(_: Staff) -> Viewer { Viewer { scope: :every_client } }
 
+// This is none for staff.
+pub fn Viewer.client_id(self) -> ClientId? {
+  if @scope is :one_client(id) { id } else { none }
+}
+
 // Narrows a table that has a client_id to the rows of the viewer's client.
 fn Viewer.own<T: sql.Named>(self, all: Rows<T>) -> Rows<T> {
   match @scope {
@@ -169,6 +174,11 @@ fn Viewer.own<T: sql.Named>(self, all: Rows<T>) -> Rows<T> {
 pub fn Viewer.projects(self) -> Rows<Projects> { @own(Projects.rows().read_only()) }
 pub fn Viewer.invoices(self) -> Rows<Invoices> { @own(Invoices.rows().read_only()) }
 pub fn Viewer.lines(self) -> Rows<Lines> { @own(Lines.rows().read_only()) }
+
+pub fn Viewer.clients(self) -> Rows<Clients> {
+  rows = Clients.rows().read_only()
+  if @scope is :one_client(id) { rows.where("id = {id}") } else { rows }
+}
 
 pub fn Viewer.categories(self) -> Rows<Categories> {
   Categories.rows().read_only().where("project_id in (select id from {@projects()})")

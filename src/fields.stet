@@ -13,5 +13,7 @@ pub type Notes = Text where it.char_count() <= 4000
 
 pub type Day = time.Date where 1900 <= it.year <= 9999, "must be in the years 1900 to 9999"
 
+pub const page_size = 200
+
 // A list's `after` and `limit`, from the query string.
-pub type Paging = owned.Wanted<200>
+pub type Paging = owned.Wanted<page_size>

@@ -18,6 +18,7 @@ import ./invoices
 import ./projects
 import ./refile
 import ./refilings
+import ./statements
 
 fn add_routes(edit router: http.Router<Text>) {
   accounts.add_routes(edit router)
@@ -28,6 +29,7 @@ fn add_routes(edit router: http.Router<Text>) {
   refile.add_routes(edit router)
   refilings.add_routes(edit router)
   corrections.add_routes(edit router)
+  statements.add_routes(edit router)
   router.health("/healthz", () => true)
 }
 
