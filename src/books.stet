@@ -46,7 +46,13 @@ pub fn Work.item(self) -> Item {
   }
 }
 
-pub data Entry is Row { id: EntryId, work: Work, status: Status }
+// `involved_client_ids` has the clients on every side of the refilings that led to this entry.
+pub data Entry is Row {
+  id: EntryId,
+  work: Work,
+  status: Status,
+  involved_client_ids: List<ClientId>,
+}
 
 // A correction takes back what an entry was charged, or charges for one that took its place.
 pub type CorrectionKind = credit | charge

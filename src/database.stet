@@ -193,5 +193,9 @@ pub Migrations is db.Schema {
           or not exists (select from entry where project_id = project.id and status in ('open', 'billed'))
         """,
     ),
+    db.step(
+      "add_involved_clients",
+      "alter table entry add involved_client_ids bigint[] not null default array[]::bigint[]",
+    ),
   ]
 }

@@ -10,6 +10,7 @@ import server/row
 import server/verbs { Verbs }
 import ./access { CategoryId, ClientId, EntryId, ProjectId, RefilingId, Staff, Viewer }
 import ./books { Entry, Status }
+import ./discretion { Draft }
 import ./fields { Day, Notes, Paging }
 import ./places
 import ./pricing { Minutes, Rounding }
@@ -116,13 +117,17 @@ fn create(staff: Staff, edit tx: Tx, new: NewEntry) -> Created<EntryView> {
 data NewNotes is Json { notes: Notes }
 
 fn change_notes(staff: Staff, edit tx: Tx, id: EntryId, new: NewNotes) -> EntryView {
-  entry = show(access.as_viewer(staff), edit tx, id)
+  viewer = access.as_viewer(staff)
+  entry = error.found(tx.find<Entry>(rows(viewer), id))
   if entry.status is :replaced | :withdrawn {
     fail error.conflict("entry {id.value} is {entry.status}", code: "not_current")
   }
 
+  reader = entry.work.place.client_id
+  draft = Draft { notes: new.notes, reader, involved: entry.involved_client_ids }
+  discretion.check_notes(staff, edit tx, [draft])
   tx.must_change("update {access.entries(staff)} set notes = {new.notes} where id = {id}")
-  EntryView { ..entry, notes: new.notes }
+  show(viewer, edit tx, id)
 }
 
 // Takes back an entry that was recorded by mistake, if it hasn't been billed.

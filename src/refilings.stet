@@ -13,6 +13,7 @@ import ./access {
   AccountId, CategoryId, ClientId, EntryId, InvoiceId, ProjectId, RefilingId, Staff,
 }
 import ./books { CorrectionKind, Entry, Item, Status }
+import ./discretion { Draft }
 import ./entries
 import ./fields { Paging }
 import ./pricing { Price, Terms }
@@ -35,7 +36,12 @@ fn with_charges(staff: Staff, edit tx: Tx, found: [Entry]) -> List<Old> {
   ids = found.map(entry => entry.id)
   lines = tx.all<ChargedLine>("select * from {access.lines(staff)} where entry_id = any({ids})")
   charges = Map.of(lines, line => (line.entry_id, copy line.charged))
-  found.map(entry => Old { id: entry.id, work: entry.work, charged: charges.get(entry.id) })
+  found.map(entry => Old {
+    id: entry.id,
+    work: entry.work,
+    charged: charges.get(entry.id),
+    involved: entry.involved_client_ids,
+  })
 }
 
 // Returns these entries in the order given. Each has to be open or billed.
@@ -73,6 +79,13 @@ pub fn project_entries(staff: Staff, edit tx: Tx, project_id: ProjectId) -> List
 // Entries to replace, and the parts that take their place.
 pub data Step { olds: List<Old>, parts: List<Part> }
 
+fn Step.involved(self) -> List<ClientId> { replacing.involved_clients(@olds, @parts) }
+
+fn Step.drafts(self) -> List<Draft> {
+  involved = @involved()
+  @parts.filter_map(part => Draft { notes: try part.notes, reader: part.place.client_id, involved })
+}
+
 fn refusal_error(refusal: Refusal, id: Int) -> error.Error {
   match refusal {
     :minutes_differ =>
@@ -96,9 +109,10 @@ data EntryRow is Row {
   notes: Text,
   terms: Terms,
   price: Price,
+  involved_client_ids: List<ClientId>,
 }
 
-fn entry_row(id: EntryId, made_in: Int, new: New) -> EntryRow {
+fn entry_row(id: EntryId, made_in: Int, new: New, involved: [ClientId]) -> EntryRow {
   work = new.work
   EntryRow {
     id,
@@ -112,6 +126,7 @@ fn entry_row(id: EntryId, made_in: Int, new: New) -> EntryRow {
     notes: work.notes,
     terms: work.place.terms,
     price: work.price,
+    involved_client_ids: involved,
   }
 }
 
@@ -153,6 +168,8 @@ pub fn save(staff: Staff, edit tx: Tx, kind: Kind, reason: Str, steps: [Step]) -
     }
   })
 
+  discretion.check_notes(staff, edit tx, steps.flat_map(step => step.drafts()))
+
   minutes = outcomes.sum(outcome => outcome.new.sum(new => Int(new.work.minutes)))
   credited = outcomes.sum(outcome => outcome.credits.sum(credit => credit.item.amount_cents))
   charged = outcomes.sum(outcome => outcome.new.sum(new => new.charge?.amount_cents else 0))
@@ -186,9 +203,10 @@ pub fn save(staff: Staff, edit tx: Tx, kind: Kind, reason: Str, steps: [Step]) -
       })
     }
 
+    involved = steps[at].involved()
     for new in outcome.new {
       entry_id = entry_ids[new_entries.size]
-      new_entries.push(entry_row(entry_id, replacement_id, new))
+      new_entries.push(entry_row(entry_id, replacement_id, new, involved))
       item = new.charge else continue
       corrections.push(CorrectionRow {
         kind: :charge,

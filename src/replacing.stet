@@ -9,7 +9,7 @@ import ./pricing { Minutes, Terms, is_price_of }
 pub data Charged is Row { invoice_id: InvoiceId?, item: Item }
 
 // An entry that's to be replaced. `charged` is none if it's open.
-pub data Old { id: EntryId, work: Work, charged: Charged? }
+pub data Old { id: EntryId, work: Work, charged: Charged?, involved: List<ClientId> = [] }
 
 // A new entry that's asked for. Its place has today's terms.
 pub data Part { place: Place, minutes: Minutes, notes: Text? }
@@ -58,6 +58,17 @@ pub fn replace_entries(olds: [Old], parts: [Part]) -> Outcome {
   })
 
   Outcome { credits: olds.filter_map(credit_for), new }
+}
+
+// The clients on every side of this replacement, and of those that led to it.
+pub fn involved_clients(olds: [Old], parts: [Part]) -> List<ClientId> {
+  var involved = Set.of(parts.map(part => part.place.client_id))
+  for entry in olds {
+    involved.extend([entry.work.place.client_id])
+    involved.extend(entry.involved)
+  }
+
+  involved.keys()
 }
 
 // Work that stays in its category keeps its terms, so that a client isn't charged a later rate for
