@@ -197,5 +197,17 @@ pub Migrations is db.Schema {
       "add_involved_clients",
       "alter table entry add involved_client_ids bigint[] not null default array[]::bigint[]",
     ),
+
+    // An entry's work and price never change, and its status only goes forward.
+    db_rules.on_update(
+      "entry_keeps_its_work",
+      "entry",
+      """
+        (new.client_id, new.project_id, new.category_id, new.worked_on, new.minutes, new.amount_cents)
+            = (old.client_id, old.project_id, old.category_id, old.worked_on, old.minutes, old.amount_cents)
+          and (old.status = 'open' or (old.status = 'billed' and new.status in ('billed', 'replaced')))
+        """,
+    ),
+    db_rules.on_delete("entry_is_kept", "entry", "false"),
   ]
 }
