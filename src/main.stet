@@ -20,16 +20,22 @@ import ./refile
 import ./refilings
 import ./statements
 
+// One invoice or refiling may cover years of a project's entries.
+const bulk = http.Options { time_limit: 5m, cpu: 5s, memory: 1 << 30 }
+
 fn add_routes(edit router: http.Router<Text>) {
   accounts.add_routes(edit router)
   clients.add_routes(edit router)
   projects.add_routes(edit router)
   entries.add_routes(edit router)
-  invoices.add_routes(edit router)
-  refile.add_routes(edit router)
-  refilings.add_routes(edit router)
   corrections.add_routes(edit router)
   statements.add_routes(edit router)
+  router.with(bulk, group => {
+    invoices.add_routes(edit group)
+    refile.add_routes(edit group)
+    refilings.add_routes(edit group)
+  })
+
   router.health("/healthz", () => true)
 }
 

@@ -226,14 +226,21 @@ pub fn save(staff: Staff, edit tx: Tx, kind: Kind, reason: Str, steps: [Step]) -
   show(staff, edit tx, summary.id)
 }
 
+// One statement marks all of the old entries. It looks each one's replacement up in a JSON object.
 fn retire(staff: Staff, edit tx: Tx, steps: [Step], replacement_ids: [Int]) {
+  var ids = List<EntryId>(), replaced_in = Map<Text, Int>()
   for at, step in steps {
-    ids = step.olds.map(entry => entry.id)
-    tx.execute("""
-      update {access.entries(staff)} set status = 'replaced', replaced_in = {replacement_ids[at]}
-      where id = any({ids})
-      """)
+    for entry in step.olds {
+      ids.push(entry.id)
+      replaced_in["{entry.id.value}"] = replacement_ids[at]
+    }
   }
+
+  tx.execute("""
+    update {access.entries(staff)}
+    set status = 'replaced', replaced_in = ({json.AsText(replaced_in)}::jsonb ->> id::text)::bigint
+    where id = any({ids})
+    """)
 }
 
 // ## Showing
