@@ -8,6 +8,7 @@ import sql { Everyone, Row, Rows, Writable }
 import server/auth
 import server/db
 import server/http
+import server/row
 import server/row_ids { Id }
 import server/tables
 import server/verbs
@@ -124,20 +125,40 @@ pub Refilings is row_ids.Table {
 pub type Replacements {}
 Replacements is tables.Shared { name = "replacement" }
 
-// ## What staff reach
+type Turn {}
+Turn is tables.Shared { name = "turn" }
+
+// ## What the consultant changes
 
 pub fn accounts(_: Consultant) -> Writable<Accounts, Everyone> { Accounts.rows() }
 pub fn clients_to_sign_in(_: Consultant) -> Rows<Clients> { Clients.rows().read_only() }
-pub fn clients(_: Staff) -> Writable<Clients, Everyone> { Clients.rows() }
-pub fn projects(_: Staff) -> Writable<Projects, Everyone> { Projects.rows() }
-pub fn categories(_: Staff) -> Writable<Categories, Everyone> { Categories.rows() }
-pub fn entries(_: Staff) -> Writable<Entries, Everyone> { Entries.rows() }
-pub fn invoices(_: Staff) -> Writable<Invoices, Everyone> { Invoices.rows() }
-pub fn lines(_: Staff) -> Writable<Lines, Everyone> { Lines.rows() }
-pub fn refilings(_: Staff) -> Writable<Refilings, Everyone> { Refilings.rows() }
-pub fn replacements(_: Staff) -> Writable<Replacements, Everyone> { Replacements.rows() }
 
-// ## What a client sees
+// ## What staff change
+
+// A member of staff whose turn it is to change the books. Admitting one takes a lock until the
+// commit, so what a handler has read stays true, across all copies of the server. Serializable
+// transactions wouldn't do, since a long merge would lose to every entry that's recorded meanwhile.
+pub check Editor { pub readonly account_id: Text }
+
+pub Editor is verbs.Caller<Text> {
+  checks = ["staff"]
+
+  fn admit(take by: Staff, _given: (), edit tx: db.Tx) -> Editor {
+    _ = row.required(tx.one<Int>("select id from {Turn.rows()} where id = 1 for update"))
+    Editor { account_id: by.id }
+  }
+}
+
+pub fn clients(_: Editor) -> Writable<Clients, Everyone> { Clients.rows() }
+pub fn projects(_: Editor) -> Writable<Projects, Everyone> { Projects.rows() }
+pub fn categories(_: Editor) -> Writable<Categories, Everyone> { Categories.rows() }
+pub fn entries(_: Editor) -> Writable<Entries, Everyone> { Entries.rows() }
+pub fn invoices(_: Editor) -> Writable<Invoices, Everyone> { Invoices.rows() }
+pub fn lines(_: Editor) -> Writable<Lines, Everyone> { Lines.rows() }
+pub fn refilings(_: Editor) -> Writable<Refilings, Everyone> { Refilings.rows() }
+pub fn replacements(_: Editor) -> Writable<Replacements, Everyone> { Replacements.rows() }
+
+// ## What staff and clients see
 
 type Scope = every_client | one_client(ClientId)
 
@@ -157,6 +178,7 @@ pub Viewer is verbs.Caller<Text> {
 }
 
 pub fn as_viewer(_: Staff) -> Viewer { Viewer { scope: :every_client } }
+pub fn Editor.viewer(self) -> Viewer { Viewer { scope: :every_client } }
 
 // This is none for staff.
 pub fn Viewer.client_id(self) -> ClientId? {
@@ -190,8 +212,17 @@ pub fn Viewer.entries(self) -> Rows<Entries> {
   if @scope is :every_client { rows } else { rows.where("status in ('open', 'billed')") }
 }
 
-// Only staff may look things up by refiling.
-pub fn Viewer.replacements_of(self, refiling_id: RefilingId) -> Rows<Replacements> {
+// A refiling names both sides of a move, so only staff see one, or look things up by one.
+pub fn Viewer.refilings(self) -> Rows<Refilings> {
   if @scope is not :every_client { fail error.forbidden() }
-  Replacements.rows().read_only().where("refiling_id = {refiling_id}")
+  Refilings.rows().read_only()
+}
+
+pub fn Viewer.replacements(self) -> Rows<Replacements> {
+  if @scope is not :every_client { fail error.forbidden() }
+  Replacements.rows().read_only()
+}
+
+pub fn Viewer.replacements_of(self, refiling_id: RefilingId) -> Rows<Replacements> {
+  @replacements().where("refiling_id = {refiling_id}")
 }

@@ -6,7 +6,7 @@ import server/db { Page, Tx }
 import server/http { Created }
 import server/row
 import server/verbs { Verbs }
-import ./access { ClientId, Staff }
+import ./access { ClientId, Editor, Staff }
 import ./fields { Name, Notes, Paging }
 
 pub fn add_routes(edit router: http.Router<Text>) {
@@ -20,25 +20,25 @@ pub fn add_routes(edit router: http.Router<Text>) {
 data Client is Json, Row { id: ClientId, name: Text, notes: Text }
 data NewClient is Json { name: Name, notes: Notes = "" }
 
-fn create(staff: Staff, edit tx: Tx, new: NewClient) -> Created<Client> {
+fn create(editor: Editor, edit tx: Tx, new: NewClient) -> Created<Client> {
   Created(row.required(tx.execute_one<Client>("""
-    insert into {access.clients(staff)} (name, notes) values ({new.name}, {new.notes}) returning *
+    insert into {access.clients(editor)} (name, notes) values ({new.name}, {new.notes}) returning *
     """)))
 }
 
 fn list(staff: Staff, paging: Paging) -> Page<Client> {
-  db.page<Client>(access.clients(staff), "id", paging.page())
+  db.page<Client>(access.as_viewer(staff).clients(), "id", paging.page())
 }
 
 fn show(staff: Staff, id: ClientId) -> Client {
-  error.found(db.find<Client>(access.clients(staff), id))
+  error.found(db.find<Client>(access.as_viewer(staff).clients(), id))
 }
 
 data ClientChanges is Json { name: Name? = none, notes: Notes? = none }
 
-fn change(staff: Staff, edit tx: Tx, id: ClientId, changes: ClientChanges) -> Client {
+fn change(editor: Editor, edit tx: Tx, id: ClientId, changes: ClientChanges) -> Client {
   error.found(tx.execute_one<Client>("""
-    update {access.clients(staff)}
+    update {access.clients(editor)}
     set name = coalesce({changes.name}, name), notes = coalesce({changes.notes}, notes)
     where id = {id} returning *
     """))

@@ -209,5 +209,11 @@ pub Migrations is db.Schema {
         """,
     ),
     db_rules.on_delete("entry_is_kept", "entry", "false"),
+
+    // Whoever changes the books locks this one row.
+    db.step(
+      "create_turn",
+      "create table turn (id bigint primary key); insert into turn values (1)",
+    ),
   ]
 }

@@ -4,16 +4,16 @@ import error
 import sql { Row }
 import unicode
 import server/db { Tx }
-import ./access { ClientId, Staff }
+import ./access { ClientId, Editor }
 
 // New notes, the client who will read them, and the clients that their entry has involved.
 pub data Draft { notes: Text, reader: ClientId, involved: List<ClientId> }
 
 data Named is Row { id: ClientId, name: Text }
 
-pub fn check_notes(staff: Staff, edit tx: Tx, drafts: [Draft]) {
+pub fn check_notes(editor: Editor, edit tx: Tx, drafts: [Draft]) {
   ids = Set.of(drafts.flat_map(draft => copy draft.involved)).keys()
-  clients = tx.all<Named>("select id, name from {access.clients(staff)} where id = any({ids})")
+  clients = tx.all<Named>("select id, name from {access.clients(editor)} where id = any({ids})")
   for draft in drafts {
     others = clients.filter(client => client.id != draft.reader and draft.involved.has(client.id))
     if others.first_where(client => mentions(draft.notes, client.name)) is some(named) {

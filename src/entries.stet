@@ -8,7 +8,7 @@ import server/db { Page, PageRequest, Tx }
 import server/http { Created }
 import server/row
 import server/verbs { Verbs }
-import ./access { CategoryId, ClientId, EntryId, ProjectId, RefilingId, Staff, Viewer }
+import ./access { CategoryId, ClientId, Editor, EntryId, ProjectId, RefilingId, Viewer }
 import ./books { Entry, Status }
 import ./discretion { Draft }
 import ./fields { Day, Notes, Paging }
@@ -97,12 +97,12 @@ data NewEntry is Json {
   notes: Notes = "",
 }
 
-fn create(staff: Staff, edit tx: Tx, new: NewEntry) -> Created<EntryView> {
-  place = places.destination(staff, edit tx, new.project_id).place(new.category_id)
+fn create(editor: Editor, edit tx: Tx, new: NewEntry) -> Created<EntryView> {
+  place = places.destination(editor, edit tx, new.project_id).place(new.category_id)
   terms = place.terms
   price = pricing.price_of(new.minutes, terms)
   id = row.required(tx.execute_one<EntryId>("""
-    insert into {access.entries(staff)} (
+    insert into {access.entries(editor)} (
       client_id, project_id, category_id, worked_on, minutes, notes, status,
       rate_cents, increment_minutes, rounding, billed_minutes, amount_cents)
     values (
@@ -111,13 +111,13 @@ fn create(staff: Staff, edit tx: Tx, new: NewEntry) -> Created<EntryView> {
       {price.billed_minutes}, {price.amount_cents})
     returning id
     """))
-  Created(show(access.as_viewer(staff), edit tx, id))
+  Created(show(editor.viewer(), edit tx, id))
 }
 
 data NewNotes is Json { notes: Notes }
 
-fn change_notes(staff: Staff, edit tx: Tx, id: EntryId, new: NewNotes) -> EntryView {
-  viewer = access.as_viewer(staff)
+fn change_notes(editor: Editor, edit tx: Tx, id: EntryId, new: NewNotes) -> EntryView {
+  viewer = editor.viewer()
   entry = error.found(tx.find<Entry>(rows(viewer), id))
   if entry.status is :replaced | :withdrawn {
     fail error.conflict("entry {id.value} is {entry.status}", code: "not_current")
@@ -125,17 +125,17 @@ fn change_notes(staff: Staff, edit tx: Tx, id: EntryId, new: NewNotes) -> EntryV
 
   reader = entry.work.place.client_id
   draft = Draft { notes: new.notes, reader, involved: entry.involved_client_ids }
-  discretion.check_notes(staff, edit tx, [draft])
-  tx.must_change("update {access.entries(staff)} set notes = {new.notes} where id = {id}")
+  discretion.check_notes(editor, edit tx, [draft])
+  tx.must_change("update {access.entries(editor)} set notes = {new.notes} where id = {id}")
   show(viewer, edit tx, id)
 }
 
 // Takes back an entry that was recorded by mistake, if it hasn't been billed.
-fn withdraw(staff: Staff, edit tx: Tx, id: EntryId) {
-  entry = show(access.as_viewer(staff), edit tx, id)
+fn withdraw(editor: Editor, edit tx: Tx, id: EntryId) {
+  entry = show(editor.viewer(), edit tx, id)
   if entry.status != :open {
     fail error.conflict("entry {id.value} is {entry.status}", code: "not_open")
   }
 
-  tx.must_change("update {access.entries(staff)} set status = 'withdrawn' where id = {id}")
+  tx.must_change("update {access.entries(editor)} set status = 'withdrawn' where id = {id}")
 }

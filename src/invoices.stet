@@ -7,7 +7,7 @@ import server/db { Page, PageRequest, Tx }
 import server/http { Created }
 import server/row
 import server/verbs { Verbs }
-import ./access { ClientId, EntryId, InvoiceId, LineId, Staff, Viewer }
+import ./access { ClientId, Editor, EntryId, InvoiceId, LineId, Viewer }
 import ./books { Entry, Item }
 import ./entries
 import ./fields { Day, Paging }
@@ -73,10 +73,10 @@ data NewLine is Row {
 }
 
 // Bills all of a client's open entries, or those up to and including a day.
-fn issue(staff: Staff, edit tx: Tx, new: NewInvoice) -> Created<InvoiceView> {
-  (viewer, client_id) = (access.as_viewer(staff), new.client_id)
+fn issue(editor: Editor, edit tx: Tx, new: NewInvoice) -> Created<InvoiceView> {
+  (viewer, client_id) = (editor.viewer(), new.client_id)
   client_name =
-    error.found(tx.one<Text>("select name from {access.clients(staff)} where id = {client_id}"))
+    error.found(tx.one<Text>("select name from {access.clients(editor)} where id = {client_id}"))
 
   var rows = entries.rows(viewer).where("client_id = {client_id} and status = 'open'")
   if new.through is some(day) { rows = rows.where("worked_on <= {day}") }
@@ -85,7 +85,7 @@ fn issue(staff: Staff, edit tx: Tx, new: NewInvoice) -> Created<InvoiceView> {
     fail error.conflict("there's no open work to bill", code: "nothing_to_bill")
   }
 
-  invoices = access.invoices(staff)
+  invoices = access.invoices(editor)
   number = row.required(tx.one<Int>("select coalesce(max(id), 0) + 1 from {invoices}"))
   total_cents = open.sum(entry => Int(entry.work.price.amount_cents))
   invoice_id = row.required(tx.execute_one<InvoiceId>("""
@@ -94,7 +94,7 @@ fn issue(staff: Staff, edit tx: Tx, new: NewInvoice) -> Created<InvoiceView> {
     """))
 
   _ = tx.insert_all(
-    access.lines(staff),
+    access.lines(editor),
     open.map(entry => {
       NewLine {
         kind: "invoiced",
@@ -107,6 +107,6 @@ fn issue(staff: Staff, edit tx: Tx, new: NewInvoice) -> Created<InvoiceView> {
   )
 
   ids = open.map(entry => entry.id)
-  tx.execute("update {access.entries(staff)} set status = 'billed' where id = any({ids})")
+  tx.execute("update {access.entries(editor)} set status = 'billed' where id = any({ids})")
   Created(show(viewer, edit tx, invoice_id))
 }

@@ -2,7 +2,7 @@
 import error
 import unicode
 import server/db { Tx }
-import ./access { CategoryId, ProjectId, Staff }
+import ./access { CategoryId, Editor, ProjectId }
 import ./books { Place }
 
 // A project that can take work, with its categories on today's terms.
@@ -12,10 +12,10 @@ pub type Destination {
   by_name: Map<Text, CategoryId>,
 }
 
-pub fn destination(staff: Staff, edit tx: Tx, project_id: ProjectId) -> Destination {
+pub fn destination(editor: Editor, edit tx: Tx, project_id: ProjectId) -> Destination {
   is_merged = error.found(
     tx.one<Bool>(
-      "select merged_into_id is not null from {access.projects(staff)} where id = {project_id}"
+      "select merged_into_id is not null from {access.projects(editor)} where id = {project_id}"
     )
   )
   if is_merged {
@@ -26,8 +26,8 @@ pub fn destination(staff: Staff, edit tx: Tx, project_id: ProjectId) -> Destinat
     select project.client_id, project.id as project_id, project.name as project_name,
       category.id as category_id, category.name as category_name,
       category.rate_cents, project.increment_minutes, project.rounding
-    from {access.projects(staff)}
-      join {access.categories(staff)} on category.project_id = project.id
+    from {access.projects(editor)}
+      join {access.categories(editor)} on category.project_id = project.id
     where project.id = {project_id}
     """)
   Destination {

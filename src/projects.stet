@@ -8,7 +8,7 @@ import server/db { Page, Tx }
 import server/http { Created }
 import server/row
 import server/verbs { Verbs }
-import ./access { CategoryId, ClientId, ProjectId, Staff }
+import ./access { CategoryId, ClientId, Editor, ProjectId, Staff }
 import ./fields { Name, Paging }
 import ./pricing { HourlyRate, Increment, Rounding }
 
@@ -40,13 +40,13 @@ data NewProject is Json {
   rounding: Rounding = :up,
 }
 
-fn create(staff: Staff, edit tx: Tx, new: NewProject) -> Created<Project> {
+fn create(editor: Editor, edit tx: Tx, new: NewProject) -> Created<Project> {
   _ = error.found(
-    tx.one<ClientId>("select id from {access.clients(staff)} where id = {new.client_id}")
+    tx.one<ClientId>("select id from {access.clients(editor)} where id = {new.client_id}")
   )
 
   Created(row.required(tx.execute_one<Project>("""
-    insert into {access.projects(staff)} (client_id, name, increment_minutes, rounding)
+    insert into {access.projects(editor)} (client_id, name, increment_minutes, rounding)
     values ({new.client_id}, {new.name}, {new.increment_minutes}, {new.rounding}) returning *
     """)))
 }
@@ -54,13 +54,13 @@ fn create(staff: Staff, edit tx: Tx, new: NewProject) -> Created<Project> {
 data Filter is http.Query { client_id: ClientId? = none }
 
 fn list(staff: Staff, filter: Filter, paging: Paging) -> Page<Project> {
-  var rows = access.projects(staff).read_only()
+  var rows = access.as_viewer(staff).projects()
   if filter.client_id is some(client_id) { rows = rows.where("client_id = {client_id}") }
   db.page<Project>(rows, "id", paging.page())
 }
 
 fn show(staff: Staff, id: ProjectId) -> Project {
-  error.found(db.find<Project>(access.projects(staff), id))
+  error.found(db.find<Project>(access.as_viewer(staff).projects(), id))
 }
 
 data ProjectChanges is Json {
@@ -69,9 +69,9 @@ data ProjectChanges is Json {
   rounding: Rounding? = none,
 }
 
-fn change(staff: Staff, edit tx: Tx, id: ProjectId, changes: ProjectChanges) -> Project {
+fn change(editor: Editor, edit tx: Tx, id: ProjectId, changes: ProjectChanges) -> Project {
   error.found(tx.execute_one<Project>("""
-    update {access.projects(staff)}
+    update {access.projects(editor)}
     set name = coalesce({changes.name}, name),
       increment_minutes = coalesce({changes.increment_minutes}, increment_minutes),
       rounding = coalesce({changes.rounding}, rounding)
@@ -86,35 +86,35 @@ data Category is Json, Row { id: CategoryId, project_id: ProjectId, name: Text, 
 data NewCategory is Json { name: Name, rate_cents: HourlyRate }
 
 fn create_category(
-  staff: Staff,
+  editor: Editor,
   edit tx: Tx,
   id: ProjectId,
   new: NewCategory,
 ) -> Created<Category> {
-  project = error.found(tx.find<Project>(access.projects(staff), id))
+  project = error.found(tx.find<Project>(access.projects(editor), id))
   Created(row.required(tx.execute_one<Category>("""
-    insert into {access.categories(staff)} (project_id, name, name_key, rate_cents)
+    insert into {access.categories(editor)} (project_id, name, name_key, rate_cents)
     values ({project.id}, {new.name}, {unicode.name_key(new.name)}, {new.rate_cents}) returning *
     """)))
 }
 
 fn list_categories(staff: Staff, edit tx: Tx, id: ProjectId, paging: Paging) -> Page<Category> {
-  project = error.found(tx.find<Project>(access.projects(staff), id))
-  rows = access.categories(staff).where("project_id = {project.id}")
+  project = error.found(tx.find<Project>(access.as_viewer(staff).projects(), id))
+  rows = access.as_viewer(staff).categories().where("project_id = {project.id}")
   tx.page<Category>(rows, "id", paging.page())
 }
 
 data CategoryChanges is Json { name: Name? = none, rate_cents: HourlyRate? = none }
 
 fn change_category(
-  staff: Staff,
+  editor: Editor,
   edit tx: Tx,
   id: CategoryId,
   changes: CategoryChanges,
 ) -> Category {
   name_key = changes.name.map(name => unicode.name_key(name))
   error.found(tx.execute_one<Category>("""
-    update {access.categories(staff)}
+    update {access.categories(editor)}
     set name = coalesce({changes.name}, name),
       name_key = coalesce({name_key}, name_key),
       rate_cents = coalesce({changes.rate_cents}, rate_cents)

@@ -10,7 +10,7 @@ import server/http
 import server/row
 import server/verbs { Verbs }
 import ./access {
-  AccountId, CategoryId, ClientId, EntryId, InvoiceId, ProjectId, RefilingId, Staff,
+  AccountId, CategoryId, ClientId, Editor, EntryId, InvoiceId, ProjectId, RefilingId, Staff, Viewer,
 }
 import ./books { CorrectionKind, Entry, Item, Status }
 import ./discretion { Draft }
@@ -32,9 +32,9 @@ pub Kind is Row
 
 data ChargedLine is Row { entry_id: EntryId, charged: Charged }
 
-fn with_charges(staff: Staff, edit tx: Tx, found: [Entry]) -> List<Old> {
+fn with_charges(editor: Editor, edit tx: Tx, found: [Entry]) -> List<Old> {
   ids = found.map(entry => entry.id)
-  lines = tx.all<ChargedLine>("select * from {access.lines(staff)} where entry_id = any({ids})")
+  lines = tx.all<ChargedLine>("select * from {access.lines(editor)} where entry_id = any({ids})")
   charges = Map.of(lines, line => (line.entry_id, copy line.charged))
   found.map(entry => Old {
     id: entry.id,
@@ -45,9 +45,9 @@ fn with_charges(staff: Staff, edit tx: Tx, found: [Entry]) -> List<Old> {
 }
 
 // Returns these entries in the order given. Each has to be open or billed.
-pub fn current_entries(staff: Staff, edit tx: Tx, ids: [EntryId]) -> List<Old> {
+pub fn current_entries(editor: Editor, edit tx: Tx, ids: [EntryId]) -> List<Old> {
   error.check(Set.of(ids).size == ids.size, "an entry is listed twice", code: "repeated_entry")
-  rows = entries.rows(access.as_viewer(staff))
+  rows = entries.rows(editor.viewer())
   found = Map.of(tx.all<Entry>("select * from {rows} where id = any({ids})"), entry => {
     (entry.id, copy entry)
   })
@@ -62,16 +62,16 @@ pub fn current_entries(staff: Staff, edit tx: Tx, ids: [EntryId]) -> List<Old> {
     listed.push(entry)
   }
 
-  with_charges(staff, edit tx, listed)
+  with_charges(editor, edit tx, listed)
 }
 
 // Returns all of a project's open and billed entries.
-pub fn project_entries(staff: Staff, edit tx: Tx, project_id: ProjectId) -> List<Old> {
+pub fn project_entries(editor: Editor, edit tx: Tx, project_id: ProjectId) -> List<Old> {
   found = tx.all<Entry>("""
-    select * from {entries.rows(access.as_viewer(staff))}
+    select * from {entries.rows(editor.viewer())}
     where project_id = {project_id} and status in ('open', 'billed') order by worked_on, id
     """)
-  with_charges(staff, edit tx, found)
+  with_charges(editor, edit tx, found)
 }
 
 // ## Saving
@@ -161,27 +161,27 @@ pub data Replacement is Json, Row {
 pub data Refiling is Json { summary: format.Flat<Summary>, replacements: List<Replacement> }
 
 // Every refiling is saved here. If any step is refused, nothing is.
-pub fn save(staff: Staff, edit tx: Tx, kind: Kind, reason: Str, steps: [Step]) -> Refiling {
+pub fn save(editor: Editor, edit tx: Tx, kind: Kind, reason: Str, steps: [Step]) -> Refiling {
   outcomes = steps.map(step => {
     replacing.replace_entries(step.olds, step.parts) catch refusal {
       fail refusal_error(refusal, step.olds[0].id.value)
     }
   })
 
-  discretion.check_notes(staff, edit tx, steps.flat_map(step => step.drafts()))
+  discretion.check_notes(editor, edit tx, steps.flat_map(step => step.drafts()))
 
   minutes = outcomes.sum(outcome => outcome.new.sum(new => Int(new.work.minutes)))
   credited = outcomes.sum(outcome => outcome.credits.sum(credit => credit.item.amount_cents))
   charged = outcomes.sum(outcome => outcome.new.sum(new => new.charge?.amount_cents else 0))
   summary = row.required(tx.execute_one<Summary>("""
-    insert into {access.refilings(staff)}
+    insert into {access.refilings(editor)}
       (kind, reason, account_id, made_at, minutes, credited_cents, charged_cents)
-    values ({kind}, {reason}, {staff.id}::text::bigint, now(), {minutes}, {credited}, {charged})
+    values ({kind}, {reason}, {editor.account_id}::text::bigint, now(), {minutes}, {credited}, {charged})
     returning *
     """))
 
   replacement_ids = tx.execute_all<Int>("""
-    insert into {access.replacements(staff)} (refiling_id)
+    insert into {access.replacements(editor)} (refiling_id)
     select {summary.id} from generate_series(1, {steps.size}) returning id
     """)
   new_count = outcomes.sum(outcome => outcome.new.size)
@@ -220,14 +220,14 @@ pub fn save(staff: Staff, edit tx: Tx, kind: Kind, reason: Str, steps: [Step]) -
     }
   }
 
-  retire(staff, edit tx, steps, replacement_ids)
-  _ = tx.insert_all(access.entries(staff), new_entries)
-  _ = tx.insert_all(access.lines(staff), corrections)
-  show(staff, edit tx, summary.id)
+  retire(editor, edit tx, steps, replacement_ids)
+  _ = tx.insert_all(access.entries(editor), new_entries)
+  _ = tx.insert_all(access.lines(editor), corrections)
+  find(editor.viewer(), edit tx, summary.id)
 }
 
 // One statement marks all of the old entries. It looks each one's replacement up in a JSON object.
-fn retire(staff: Staff, edit tx: Tx, steps: [Step], replacement_ids: [Int]) {
+fn retire(editor: Editor, edit tx: Tx, steps: [Step], replacement_ids: [Int]) {
   var ids = List<EntryId>(), replaced_in = Map<Text, Int>()
   for at, step in steps {
     for entry in step.olds {
@@ -237,7 +237,7 @@ fn retire(staff: Staff, edit tx: Tx, steps: [Step], replacement_ids: [Int]) {
   }
 
   tx.execute("""
-    update {access.entries(staff)}
+    update {access.entries(editor)}
     set status = 'replaced', replaced_in = ({json.AsText(replaced_in)}::jsonb ->> id::text)::bigint
     where id = any({ids})
     """)
@@ -246,15 +246,19 @@ fn retire(staff: Staff, edit tx: Tx, steps: [Step], replacement_ids: [Int]) {
 // ## Showing
 
 fn show(staff: Staff, edit tx: Tx, id: RefilingId) -> Refiling {
-  summary = error.found(tx.find<Summary>(access.refilings(staff), id))
-  all = access.entries(staff)
+  find(access.as_viewer(staff), edit tx, id)
+}
+
+fn find(viewer: Viewer, edit tx: Tx, id: RefilingId) -> Refiling {
+  summary = error.found(tx.find<Summary>(viewer.refilings(), id))
+  all = viewer.entries()
   replacements = tx.all<Replacement>("""
     select id,
       array(select entry.id from {all} where entry.replaced_in = replacement.id order by entry.id)
         as old_entry_ids,
       array(select entry.id from {all} where entry.made_in = replacement.id order by entry.id)
         as new_entry_ids
-    from {access.replacements(staff)} where refiling_id = {id} order by id
+    from {viewer.replacements_of(id)} order by id
     """)
   Refiling { summary: format.Flat(summary), replacements }
 }
@@ -263,12 +267,13 @@ fn show(staff: Staff, edit tx: Tx, id: RefilingId) -> Refiling {
 data Filter is http.Query { entry_id: EntryId? = none }
 
 fn list(staff: Staff, filter: Filter, paging: Paging) -> Page<Summary> {
-  var rows = access.refilings(staff).read_only()
+  viewer = access.as_viewer(staff)
+  var rows = viewer.refilings()
   if filter.entry_id is some(entry_id) {
     rows = rows.where("""
       id in (
-        select replacement.refiling_id from {access.entries(staff)}
-          join {access.replacements(staff)} on replacement.id in (entry.made_in, entry.replaced_in)
+        select replacement.refiling_id from {viewer.entries()}
+          join {viewer.replacements()} on replacement.id in (entry.made_in, entry.replaced_in)
         where entry.id = {entry_id})
       """)
   }

@@ -1,0 +1,91 @@
+// Scenes about the whole server: callers who act at once, and failures.
+import keys
+import tasks
+import server/scenarios { Reply }
+import ./helpers {
+  acme_audit, add_bookkeeper, add_entry, bolt_launch, consultant, entry_json, fake_keys,
+  issue_invoice, merge_json, move_json, with_server,
+}
+
+with scenarios
+with Keys, keys.KeyChecks = fake_keys()
+
+fn total(client_id: Int, name: Str) -> Int {
+  consultant().get("/statement?client_id={client_id}").int_at("totals.{name}")
+}
+
+// The consultant and her bookkeeper each send one of these, at the same time.
+fn at_once(first: (Str, Str), second: (Str, Str)) -> List<Reply> {
+  (staff, requests) = ([consultant(), add_bookkeeper()], [first, second])
+  simulate(only: [], () => tasks.map_index(2, i => staff[i].post(requests[i].0, requests[i].1)))
+}
+
+test "when two people move an invoiced entry at once, it's credited once" {
+  with_server(() => {
+    (audit, launch) = (acme_audit(), bolt_launch())
+    request = move_json([add_entry(audit, 50)], launch.project)
+    _ = issue_invoice(audit.client)
+    replies = at_once(("/moves", request), ("/moves", request))
+    expect replies.map(reply => reply.status()).sorted() == [201, 409]
+    expect total(audit.client, "billed_cents") == 0 and total(launch.client, "billed_cents") == 7200
+  })
+}
+
+test "an entry that's invoiced while it's moved is paid for once, by its new client" {
+  with_server(() => {
+    (audit, launch) = (acme_audit(), bolt_launch())
+    request = move_json([add_entry(audit, 50)], launch.project)
+    replies = at_once(("/moves", request), ("/invoices", `{"client_id":1}`))
+    expect replies[0].status() == 201 and total(audit.client, "billed_cents") == 0
+    owed = if replies[1].status() == 201 { "billed_cents" } else { "open_cents" }
+    expect total(launch.client, owed) == 7200
+  })
+}
+
+test "an entry that's recorded during a merge is moved or refused" {
+  with_server(() => {
+    (audit, launch) = (acme_audit(), bolt_launch())
+    request = merge_json(audit.project, launch.project)
+    replies = at_once(("/merges", request), ("/entries", entry_json(audit, 50)))
+    expect replies[0].status() == 201 and replies[1].status() is 201 | 409
+    expect total(audit.client, "minutes") == 0
+    expect total(launch.client, "minutes") == if replies[1].status() == 201 { 50 } else { 0 }
+  })
+}
+
+test "two projects can't be merged into each other at once" {
+  with_server(() => {
+    _ = (add_entry(acme_audit(), 10), add_entry(bolt_launch(), 20))
+    replies = at_once(("/merges", merge_json(1, 2)), ("/merges", merge_json(2, 1)))
+    expect replies.map(reply => reply.status()).sorted() == [201, 409]
+    expect [total(1, "minutes"), total(2, "minutes")].sorted() == [0, 30]
+  })
+}
+
+test "a slow upload doesn't hold up other changes" {
+  with_server(() => {
+    request = entry_json(acme_audit(), 5)
+    staff = [consultant().with_slow_body(20s), add_bookkeeper().with_timeout(5s)]
+    statuses = tasks.map_index(2, i => {
+      if i == 1 { scenarios.wait(2s) }
+      staff[i].post("/entries", request).status()
+    })
+
+    expect statuses == [201, 201]
+  })
+}
+
+test "whatever fails, a move that's sent again is made once, and whole" {
+  set_time_limit(5m)
+  with_server(() => {
+    (audit, launch) = (acme_audit(), bolt_launch())
+    request = move_json([add_entry(audit, 50)], launch.project)
+    _ = issue_invoice(audit.client)
+    staff = consultant().with_header("idempotency-key", "k")
+    _ = simulate(() => staff.post("/moves", request))
+
+    expect staff.post("/moves", request).status() == 201
+    expect staff.get("/corrections").int_at("items.size") == 2
+    expect total(audit.client, "billed_cents") == 0 and total(launch.client, "billed_cents") == 7200
+  })
+}
