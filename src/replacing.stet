@@ -23,8 +23,99 @@ pub data Outcome { credits: List<Credit>, new: List<New> }
 
 pub type Refusal = minutes_differ | days_differ | partly_billed | already_there
 
+// ## What's promised
+
+spec fn is_allowed(olds: [Old], parts: [Part]) -> Bool {
+  parts.sum(part => part.minutes) == olds.sum(entry => entry.work.minutes)
+    and (every entry in olds { entry.work.worked_on == olds[0].work.worked_on })
+    and (every entry in olds { (entry.charged is none) == (olds[0].charged is none) })
+    and not (olds.size == 1
+      and parts.size == 1
+      and parts[0].place.category_id == olds[0].work.place.category_id)
+}
+
+spec fn stays_put(olds: [Old], place: Place) -> Bool {
+  every entry in olds {
+    entry.work.place.category_id == place.category_id
+      and entry.work.place.terms == olds[0].work.place.terms
+  }
+}
+
+// The work is where the part asked for, under that place's names, and is priced on its terms.
+spec fn is_filed_as(work: Work, part: Part, olds: [Old]) -> Bool {
+  terms = if stays_put(olds, part.place) { olds[0].work.place.terms } else { part.place.terms }
+  work.place == Place { ..part.place, terms }
+    and work.worked_on == olds[0].work.worked_on
+    and work.minutes == part.minutes
+    and is_price_of(work.price, work.minutes, terms)
+}
+
+// The charge says what the work's own entry says, and nothing else.
+spec fn is_charge_for(item: Item, work: Work) -> Bool {
+  item.worked_on == work.worked_on
+    and item.project_name == work.place.project_name
+    and item.category_name == work.place.category_name
+    and item.rate_cents == work.place.terms.rate_cents
+    and item.minutes == work.minutes
+    and item.billed_minutes == work.price.billed_minutes
+    and item.amount_cents == work.price.amount_cents
+}
+
+// The credit goes to the client who was charged, repeats their line, and cancels it exactly.
+spec fn cancels(credit: Credit, entry: Old) -> Bool {
+  entry.charged is some(charged)
+    and credit.client_id == entry.work.place.client_id
+    and credit.entry_id == entry.id
+    and credit.invoice_id == charged.invoice_id
+    and credit.item.worked_on == charged.item.worked_on
+    and credit.item.project_name == charged.item.project_name
+    and credit.item.category_name == charged.item.category_name
+    and credit.item.rate_cents == charged.item.rate_cents
+    and credit.item.minutes + charged.item.minutes == 0
+    and credit.item.billed_minutes + charged.item.billed_minutes == 0
+    and credit.item.amount_cents + charged.item.amount_cents == 0
+}
+
+// ## Replacing
+
 pub fn replace_entries(olds: [Old], parts: [Part]) -> Outcome {
   require not olds.is_empty()
+  claim succeeds == is_allowed(olds, parts)
+
+  // No minute is gained or lost.
+  claim if succeeds {
+    result.new.sum(new => new.work.minutes) == olds.sum(entry => entry.work.minutes)
+  }
+
+  claim if succeeds {
+    result.new.size == parts.size
+      and every at, new in result.new { is_filed_as(new.work, parts[at], olds) }
+  }
+
+  // Open work gets no corrections.
+  claim if succeeds and olds.any(entry => entry.charged is none) {
+    result.credits.is_empty() and every new in result.new { new.charge is none }
+  }
+
+  // For billed work, each old entry gets one credit, and each new one a charge.
+  claim if succeeds and olds.any(entry => entry.charged is not none) {
+    result.credits.size == olds.size
+      and (every at, credit in result.credits { cancels(credit, olds[at]) })
+      and (every new in result.new { new.charge is some(item) and is_charge_for(item, new.work) })
+  }
+
+  // A client reads only notes that were written for this part, or that were already theirs.
+  claim if succeeds {
+    every at, new in result.new {
+      if parts[at].notes is some(written) {
+        new.work.notes == written
+      } else if olds.any(entry => entry.work.place.client_id != new.work.place.client_id) {
+        new.work.notes == ""
+      } else {
+        new.work.notes == "" or new.work.notes == olds[0].work.notes
+      }
+    }
+  }
 
   first = olds[0]
   if parts.sum(part => Int(part.minutes)) != olds.sum(entry => Int(entry.work.minutes)) {
