@@ -170,9 +170,11 @@ pub Viewer is verbs.Caller<Text> {
 
   fn admit(take by: http.SignedIn<Text>, _given: (), edit tx: db.Tx) -> Viewer {
     if by.role >= Int(Role.bookkeeper) { return Viewer { scope: :every_client } }
-    client_id = tx.one<ClientId>(
-      "select client_id from {Accounts.rows()} where id = {by.id}::text::bigint and client_id is not null"
-    ) else fail error.forbidden()
+    client_id = tx.one<ClientId>("""
+      select client_id from {Accounts.rows()}
+      where id = {by.id}::text::bigint and client_id is not null
+      """)
+      else fail error.forbidden()
     Viewer { scope: :one_client(client_id) }
   }
 }

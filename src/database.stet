@@ -13,7 +13,12 @@ pub Migrations is db.Schema {
     idempotency_sql.create_table,
     db.step(
       "create_client",
-      "create table client (id bigserial primary key, name text not null unique, notes text not null)",
+      """
+        create table client (
+          id bigserial primary key,
+          name text not null unique,
+          notes text not null)
+        """,
     ),
     db.step(
       "create_account",
@@ -190,7 +195,8 @@ pub Migrations is db.Schema {
       "project",
       """
         merged_into_id is null
-          or not exists (select from entry where project_id = project.id and status in ('open', 'billed'))
+          or not exists (
+            select from entry where project_id = project.id and status in ('open', 'billed'))
         """,
     ),
     db.step(
@@ -203,9 +209,11 @@ pub Migrations is db.Schema {
       "entry_keeps_its_work",
       "entry",
       """
-        (new.client_id, new.project_id, new.category_id, new.worked_on, new.minutes, new.amount_cents)
-            = (old.client_id, old.project_id, old.category_id, old.worked_on, old.minutes, old.amount_cents)
-          and (old.status = 'open' or (old.status = 'billed' and new.status in ('billed', 'replaced')))
+        (new.category_id, new.worked_on, new.minutes, new.amount_cents)
+            = (old.category_id, old.worked_on, old.minutes, old.amount_cents)
+          and (new.client_id, new.project_id) = (old.client_id, old.project_id)
+          and (old.status = 'open'
+            or (old.status = 'billed' and new.status in ('billed', 'replaced')))
         """,
     ),
     db_rules.on_delete("entry_is_kept", "entry", "false"),

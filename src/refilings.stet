@@ -176,7 +176,8 @@ pub fn save(editor: Editor, edit tx: Tx, kind: Kind, reason: Str, steps: [Step])
   summary = row.required(tx.execute_one<Summary>("""
     insert into {access.refilings(editor)}
       (kind, reason, account_id, made_at, minutes, credited_cents, charged_cents)
-    values ({kind}, {reason}, {editor.account_id}::text::bigint, now(), {minutes}, {credited}, {charged})
+    values ({kind}, {reason}, {editor.account_id}::text::bigint, now(),
+      {minutes}, {credited}, {charged})
     returning *
     """))
 

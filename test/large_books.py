@@ -112,7 +112,8 @@ def check_large_books():
     assert move["charged_cents"] == 300 * minutes
 
     ids = [r["new_entry_ids"][0] for r in move["replacements"]]
-    combination = timed("POST", "/combinations", {"entry_ids": ids, "project_id": review, "notes": ""})
+    request = {"entry_ids": ids, "project_id": review, "notes": ""}
+    combination = timed("POST", "/combinations", request)
     [whole] = combination["replacements"][0]["new_entry_ids"]
     parts = [{"minutes": 1, "notes": "y" * 900, "project_id": launch}] * 999
     parts.append({"minutes": combination["minutes"] - 999, "notes": "z" * 4000})
