@@ -14,3 +14,21 @@
 5. Moved work costs what its new project's rates and rounding say.
 6. A client sees only their own entries, invoices and corrections, and never the name or notes of the client on the other side of a move.
 7. Only the consultant and her bookkeeper change the books.
+
+## Other rules
+- One server holds one consultant's books, in one currency, with no tax and no record of payments.
+- A change of rate or rounding applies to work that's recorded or moved afterward. Entries that exist keep their price.
+- A part of a split that stays in its category keeps the entry's old rate and rounding. So does a combination, if all of its entries were in that category on the same terms.
+- An entry can't be moved to the category that it's in.
+- An entry's day, minutes and price are never edited. An open entry can be withdrawn and recorded again. A billed one can only be refiled.
+- A correction is issued at once, and stands by itself. Neither it nor its work appears on a later invoice.
+- Moving billed work within one client, or at the same price, still makes a pair of corrections.
+- Replaced and withdrawn entries are kept, and only staff see them. A client's invoices and corrections still list that work.
+- Invoices and corrections have no notes, since they could never be taken back.
+- A merge is all or nothing. The merged project takes no more work, and that can't be undone. Its categories aren't copied, and only those with work need a place.
+- With `nearest`, a tie rounds up. With `nearest` or `down`, a short entry can bill nothing. Half a cent rounds up, on each entry.
+- Invoices are numbered from 1 across all clients, with no gaps.
+- Names of clients are unique, as are those of a client's projects. Those of a project's categories are unique whatever their case.
+- Changes to the books take turns, so recording time waits while a large merge runs.
+- `ADMIN_TOKEN` always signs in the consultant, until the setting is changed.
+- An entry has 1 to 100,000 minutes, on a day in the years 1900 to 9999. A rate is 0 to 100,000,000 cents an hour, and an increment 1 to 1,440 minutes. A name has up to 200 characters, and notes 4,000. A split has up to 1,000 parts, and a request up to 1 MiB.
