@@ -61,7 +61,10 @@ test "each route keeps clients apart" {
   access_test.run(with_server, set_up_client)
 }
 
-test "no request gets a 500, or breaks one of the database's rules" (seed: request_search.Seed) {
+// A search takes about 40 seconds, so only a few of the 128 seeds are tried.
+type Seed = u8 where it < 6
+
+test "no request gets a 500, or breaks one of the database's rules" (seed: Seed) {
   set_time_limit(5m)
   request_search.run(with_server, seed, set_up_client, requests: 150)
 }
