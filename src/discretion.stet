@@ -26,13 +26,17 @@ pub fn check_notes(editor: Editor, edit tx: Tx, drafts: [Draft]) {
   }
 }
 
-// Case and spacing are ignored, and a name doesn't count as part of a longer word.
+// Case is ignored, and so are characters that can't be seen. Where the name has a space, the notes
+// may have any kind of spacing, or none. A name doesn't count as part of a longer word.
 fn mentions(notes: Str, name: Str) -> Bool {
-  (text, wanted) = (normalized(notes), normalized(name))
-  for start in 0..=text.size - wanted.size {
-    if text.bytes[start..].starts_with(wanted)
-        and not is_word_byte(text.get(start - 1))
-        and not is_word_byte(text.get(start + wanted.size)) {
+  text = unicode.name_key(notes).char_list()
+  wanted = unicode.name_key(name).char_list().filter(c => not unicode.is_default_ignorable(c))
+  first = wanted.first_where(c => not c.is_space()) else return false
+  for start, c in text {
+    if c == first
+        and not is_word_char(text.get(start - 1))
+        and end_of_name(text, start, wanted) is some(end)
+        and not is_word_char(text.get(end)) {
       return true
     }
   }
@@ -40,7 +44,25 @@ fn mentions(notes: Str, name: Str) -> Bool {
   false
 }
 
-fn normalized(text: Str) -> Text { unicode.name_key(text).words().list().join(" ") }
+// Returns none unless the text has this name at `start`.
+fn end_of_name(text: [Char], start: Int, name: [Char]) -> Int? {
+  var at = start, is_between_words = false
+  for wanted in name {
+    if not wanted.is_space() {
+      while text.get(at) is some(c)
+          and (unicode.is_default_ignorable(c) or (is_between_words and c.is_space())) {
+        at += 1
+      }
+
+      if text.get(at) != wanted { return none }
+      at += 1
+    }
+
+    is_between_words = wanted.is_space()
+  }
+
+  at
+}
 
 // Only ASCII counts, so that a name is still found in a script that has no spaces.
-fn is_word_byte(byte: u8?) -> Bool { byte is some(b) and (b.is_letter() or b.is_digit()) }
+fn is_word_char(c: Char?) -> Bool { c is some('a'..='z' | '0'..='9') }

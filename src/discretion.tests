@@ -1,8 +1,8 @@
 import keys
 import server/scenarios
 import ./helpers {
-  acme_audit, add_contact, add_entry, add_job, bolt_launch, consultant, fake_keys, issue_invoice,
-  move_entry, with_server,
+  acme_audit, add_client, add_contact, add_entry, add_job, bolt_launch, consultant, fake_keys,
+  issue_invoice, move_entry, with_server,
 }
 
 with scenarios
@@ -14,9 +14,38 @@ test mentions {
   "for acme\n  ltd.", "Acme Ltd" => true
   "Bolted on, for Bolt", "Bolt"  => true
   "Bolted on a deadbolt", "Bolt" => false
+  "DEADBOLT, BOLT2", "Bolt"      => false
   "Für MÜLLER", "Müller"         => true
   "東芝の監査", "東芝"           => true
   "", "Acme"                     => false
+}
+
+test "a name is found whatever stands for its spaces, in the notes or in the name" {
+  // A no-break, a narrow, an ideographic and a zero-width space, a line separator, and nothing.
+  space = each("\u{a0}", "\u{202f}", "\u{3000}", "\u{200b}", "\u{2028}", " \u{a0} ", "")
+  expect mentions("From Acme{space}Holdings Ltd.", "Acme Holdings Ltd")
+  expect mentions("From Acme{space}Holdings Ltd.", "Acme\u{a0}Holdings\u{a0}Ltd")
+}
+
+test "characters that can't be seen don't hide a name, and aren't one" {
+  expect mentions("From Hold\u{ad}ings", "Holdings")
+  expect mentions("From Holdings", "\u{feff}Hold\u{ad}ings\u{200e}")
+  expect mentions("From\u{200b}Acme\u{2122}", "Acme")
+  expect not mentions("Call", "\u{200b}")
+}
+
+test "separate words aren't joined to make a name" {
+  expect not mentions("Workshop at a hotel", "ATA")
+  expect not mentions("Acme Holdings", "Acme Holdings Ltd")
+}
+
+test "a no-break space doesn't get a name past a move" {
+  with_server(() => {
+    audit = add_job(add_client("Acme Holdings Ltd"), "Audit", 12_000, 15, "up")
+    _ = (add_entry(audit, 50), bolt_launch())
+    request = `{"entries":[{"id":1,"notes":"Acme\u00a0Holdings Ltd"}],"project_id":2}`
+    expect consultant().post("/moves", request).text_at("code") == "names_other_client"
+  })
 }
 
 test "a misfiled entry's notes are shown to neither client, and staff still have them" {
