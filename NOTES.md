@@ -24,6 +24,7 @@
 - A correction is issued at once, and stands by itself. Neither it nor its work appears on a later invoice.
 - Moving billed work within one client, or at the same price, still makes a pair of corrections.
 - Replaced and withdrawn entries are kept, and only staff see them. A client's invoices and corrections still list that work.
+- The other side, for the check on new notes, is every other client in the same request, or in a refiling that led to one of its entries.
 - Invoices and corrections have no notes, since they could never be taken back.
 - A merge is all or nothing. The merged project takes no more work, and that can't be undone. Its categories aren't copied, and only those with work need a place.
 - With `nearest`, a tie rounds up. With `nearest` or `down`, a short entry can bill nothing. Half a cent rounds up, on each entry.

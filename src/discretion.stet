@@ -6,36 +6,53 @@ import unicode
 import server/db { Tx }
 import ./access { ClientId, Editor }
 
-// New notes, the client who will read them, and the clients that their entry has involved.
-pub data Draft { notes: Text, reader: ClientId, involved: List<ClientId> }
+// New notes, and the client who will read them.
+pub data Draft { notes: Text, reader: ClientId }
 
 data Named is Row { id: ClientId, name: Text }
 
-pub fn check_notes(editor: Editor, edit tx: Tx, drafts: [Draft]) {
-  ids = Set.of(drafts.flat_map(draft => copy draft.involved)).keys()
-  clients = tx.all<Named>("select id, name from {access.clients(editor)} where id = any({ids})")
+pub fn check_notes(editor: Editor, edit tx: Tx, drafts: [Draft], involved: [ClientId]) {
+  clients =
+    tx.all<Named>("select id, name from {access.clients(editor)} where id = any({involved})")
+  refuse_names(drafts, clients)
+}
+
+fn refuse_names(drafts: [Draft], clients: [Named]) {
+  claim fails == any draft in drafts {
+    any client in clients {
+      client.id != draft.reader and has_name(folded(draft.notes), folded_name(client.name))
+    }
+  }
+
+  names = clients.map(client => folded_name(client.name))
   for draft in drafts {
-    others = clients.filter(client => client.id != draft.reader and draft.involved.has(client.id))
-    if others.first_where(client => mentions(draft.notes, client.name)) is some(named) {
-      fail error.new(
-        422,
-        "client {draft.reader.value} would read these notes, which name client {named.id.value}",
-        code: "names_other_client",
-      )
+    text = folded(draft.notes)
+    for at, client in clients {
+      if client.id != draft.reader and has_name(text, names[at]) {
+        fail error.new(
+          422,
+          "client {draft.reader.value} would read these notes, which name client {client.id.value}",
+          code: "names_other_client",
+        )
+      }
     }
   }
 }
 
-// Case is ignored, and so are characters that can't be seen. Where the name has a space, the notes
-// may have any kind of spacing, or none. A name doesn't count as part of a longer word.
-fn mentions(notes: Str, name: Str) -> Bool {
-  text = unicode.name_key(notes).char_list()
-  wanted = unicode.name_key(name).char_list().filter(c => not unicode.is_default_ignorable(c))
-  first = wanted.first_where(c => not c.is_space()) else return false
+fn folded(text: Str) -> List<Char> { unicode.name_key(text).char_list() }
+
+fn folded_name(name: Str) -> List<Char> {
+  folded(name).filter(c => not unicode.is_default_ignorable(c))
+}
+
+// Characters that can't be seen are ignored. Where the name has a space, the text may have any kind
+// of spacing, or none. A name doesn't count as part of a longer word.
+fn has_name(text: [Char], name: [Char]) -> Bool {
+  first = name.first_where(c => not c.is_space()) else return false
   for start, c in text {
     if c == first
         and not is_word_char(text.get(start - 1))
-        and end_of_name(text, start, wanted) is some(end)
+        and end_of_name(text, start, name) is some(end)
         and not is_word_char(text.get(end)) {
       return true
     }

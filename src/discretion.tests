@@ -8,6 +8,8 @@ import ./helpers {
 with scenarios
 with Keys, keys.KeyChecks = fake_keys()
 
+fn mentions(notes: Str, name: Str) -> Bool { has_name(folded(notes), folded_name(name)) }
+
 test mentions {
   "Moved from Acme", "Acme"      => true
   "ACME's audit", "Acme"         => true
@@ -83,5 +85,19 @@ test "notes can't name the client on the other side, then or later" {
     later = move_entry(3, add_job(launch.client, "Support", 100, 1, "up").project)
     expect staff.patch("/entries/{later}", `{"notes":"Acme"}`).status() == 422
     expect staff.patch("/entries/{later}", `{"notes":"Bolt"}`).status() == 200
+  })
+}
+
+test "notes can't name a client whose entry is elsewhere in the same move" {
+  with_server(() => {
+    (staff, audit, launch) = (consultant(), acme_audit(), bolt_launch())
+    support = add_job(launch.client, "Support", 100, 1, "up")
+    _ = (add_entry(audit, 50), add_entry(support, 10))
+    request = `{"entries":[{"id":1},{"id":2,"notes":"Goes with NAME's hours"}],"project_id":2}`
+    refused = staff.post("/moves", request.replace("NAME", "Acme"))
+    expect refused.text_at("code") == "names_other_client"
+
+    expect staff.post("/moves", request.replace("NAME", "Bolt")).status() == 201
+    expect staff.patch("/entries/4", `{"notes":"Acme"}`).text_at("code") == "names_other_client"
   })
 }

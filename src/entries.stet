@@ -123,9 +123,8 @@ fn change_notes(editor: Editor, edit tx: Tx, id: EntryId, new: NewNotes) -> Entr
     fail error.conflict("entry {id.value} is {entry.status}", code: "not_current")
   }
 
-  reader = entry.work.place.client_id
-  draft = Draft { notes: new.notes, reader, involved: entry.involved_client_ids }
-  discretion.check_notes(editor, edit tx, [draft])
+  draft = Draft { notes: new.notes, reader: entry.work.place.client_id }
+  discretion.check_notes(editor, edit tx, [draft], entry.involved_client_ids)
   tx.must_change("update {access.entries(editor)} set notes = {new.notes} where id = {id}")
   show(viewer, edit tx, id)
 }

@@ -8,8 +8,8 @@ import ./access { CategoryId, Editor, EntryId, ProjectId }
 import ./fields { Notes }
 import ./places { Destination }
 import ./pricing { Minutes }
-import ./refilings { Refiling, Step }
-import ./replacing { Part }
+import ./refilings { Refiling }
+import ./replacing { Part, Step }
 
 pub fn add_routes(edit router: http.Router<Text>) {
   router.change("POST /moves", move_entries)

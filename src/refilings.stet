@@ -17,7 +17,7 @@ import ./discretion { Draft }
 import ./entries
 import ./fields { Paging }
 import ./pricing { Price, Terms }
-import ./replacing { Charged, New, Old, Part, Refusal }
+import ./replacing { Charged, New, Old, Refusal, Step }
 
 pub fn add_routes(edit router: http.Router<Text>) {
   router.read("GET /refilings", list)
@@ -76,14 +76,8 @@ pub fn project_entries(editor: Editor, edit tx: Tx, project_id: ProjectId) -> Li
 
 // ## Saving
 
-// Entries to replace, and the parts that take their place.
-pub data Step { olds: List<Old>, parts: List<Part> }
-
-fn Step.involved(self) -> List<ClientId> { replacing.involved_clients(@olds, @parts) }
-
-fn Step.drafts(self) -> List<Draft> {
-  involved = @involved()
-  @parts.filter_map(part => Draft { notes: try part.notes, reader: part.place.client_id, involved })
+fn drafts_in(step: Step) -> List<Draft> {
+  step.parts.filter_map(part => Draft { notes: try part.notes, reader: part.place.client_id })
 }
 
 fn refusal_error(refusal: Refusal, id: Int) -> error.Error {
@@ -168,7 +162,8 @@ pub fn save(editor: Editor, edit tx: Tx, kind: Kind, reason: Str, steps: [Step])
     }
   })
 
-  discretion.check_notes(editor, edit tx, steps.flat_map(step => step.drafts()))
+  involved = replacing.involved_clients(steps)
+  discretion.check_notes(editor, edit tx, steps.flat_map(drafts_in), involved)
 
   minutes = outcomes.sum(outcome => outcome.new.sum(new => Int(new.work.minutes)))
   credited = outcomes.sum(outcome => outcome.credits.sum(credit => credit.item.amount_cents))
@@ -204,7 +199,6 @@ pub fn save(editor: Editor, edit tx: Tx, kind: Kind, reason: Str, steps: [Step])
       })
     }
 
-    involved = steps[at].involved()
     for new in outcome.new {
       entry_id = entry_ids[new_entries.size]
       new_entries.push(entry_row(entry_id, replacement_id, new, involved))

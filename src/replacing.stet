@@ -14,6 +14,9 @@ pub data Old { id: EntryId, work: Work, charged: Charged?, involved: List<Client
 // A new entry that's asked for. Its place has today's terms.
 pub data Part { place: Place, minutes: Minutes, notes: Text? }
 
+// Entries to replace, and the parts that take their place.
+pub data Step { olds: List<Old>, parts: List<Part> }
+
 pub data Credit { client_id: ClientId, entry_id: EntryId, invoice_id: InvoiceId?, item: Item }
 
 // `charge` is none if the new entry is open, and so waits for the next invoice.
@@ -74,6 +77,11 @@ spec fn cancels(credit: Credit, entry: Old) -> Bool {
     and credit.item.minutes + charged.item.minutes == 0
     and credit.item.billed_minutes + charged.item.billed_minutes == 0
     and credit.item.amount_cents + charged.item.amount_cents == 0
+}
+
+pub spec fn involves(step: Step, id: ClientId) -> Bool {
+  (any part in step.parts { part.place.client_id == id })
+    or any entry in step.olds { entry.work.place.client_id == id or entry.involved.has(id) }
 }
 
 // ## Replacing
@@ -151,15 +159,21 @@ pub fn replace_entries(olds: [Old], parts: [Part]) -> Outcome {
   Outcome { credits: olds.filter_map(credit_for), new }
 }
 
-// The clients on every side of this replacement, and of those that led to it.
-pub fn involved_clients(olds: [Old], parts: [Part]) -> List<ClientId> {
-  var involved = Set.of(parts.map(part => part.place.client_id))
-  for entry in olds {
-    involved.extend([entry.work.place.client_id])
-    involved.extend(entry.involved)
+// The clients on every side of a refiling, and of those that led to it.
+pub fn involved_clients(steps: [Step]) -> List<ClientId> {
+  claim every id: ClientId {
+    result.has(id) == any step in steps { involves(step, id) }
   }
 
-  involved.keys()
+  Set.of(steps.flat_map(clients_in)).keys()
+}
+
+fn clients_in(step: Step) -> List<ClientId> {
+  claim every id: ClientId { result.has(id) == involves(step, id) }
+
+  step.parts.map(part => part.place.client_id)
+    + step.olds.map(entry => entry.work.place.client_id)
+    + step.olds.flat_map(entry => copy entry.involved)
 }
 
 // Work that stays in its category keeps its terms, so that a client isn't charged a later rate for
