@@ -5,14 +5,37 @@ import server/db { Tx }
 import ./access { CategoryId, Editor, ProjectId }
 import ./books { Place }
 
-// A project that can take work, with its categories on today's terms.
+// A project that can take work, with its categories on today's terms. The maps index `places`.
 pub type Destination {
-  project_id: ProjectId,
+  pub readonly project_id: ProjectId,
+  pub readonly places: List<Place>,
   by_id: Map<CategoryId, Place>,
-  by_name: Map<Text, CategoryId>,
+  by_name: Map<Text, Place>,
+}
+  claim every place in @places { place.project_id == @project_id }
+  claim every place in @places {
+    @by_id.has(place.category_id) and @by_name.has(name_of(place))
+  }
+  claim every id, place in @by_id { @places.has(place) and place.category_id == id }
+  claim every name, place in @by_name { @places.has(place) and name_of(place) == name }
+
+fn name_of(place: Place) -> Text { unicode.name_key(place.category_name) }
+
+fn Destination.new(project_id: ProjectId, places: [Place]) -> Destination {
+  require places.all(place => place.project_id == project_id)
+  claim result.project_id == project_id and result.places == places
+
+  Destination {
+    project_id,
+    places,
+    by_id: Map.of(places, place => (place.category_id, copy place)),
+    by_name: Map.of(places, place => (name_of(place), copy place)),
+  }
 }
 
 pub fn destination(editor: Editor, edit tx: Tx, project_id: ProjectId) -> Destination {
+  claim if succeeds { result.project_id == project_id }
+
   is_merged = error.found(
     tx.one<Bool>(
       "select merged_into_id is not null from {access.projects(editor)} where id = {project_id}"
@@ -30,14 +53,13 @@ pub fn destination(editor: Editor, edit tx: Tx, project_id: ProjectId) -> Destin
       join {access.categories(editor)} on category.project_id = project.id
     where project.id = {project_id}
     """)
-  Destination {
-    project_id,
-    by_id: Map.of(places, place => (place.category_id, copy place)),
-    by_name: Map.of(places, place => (unicode.name_key(place.category_name), place.category_id)),
-  }
+  Destination(project_id, places)
 }
 
 pub fn Destination.place(self, category_id: CategoryId) -> Place {
+  claim succeeds == any place in @places { place.category_id == category_id }
+  claim if succeeds { @places.has(result) and result.category_id == category_id }
+
   @by_id.get(category_id) else fail error.new(
     422,
     "project {@project_id.value} has no category {category_id.value}",
@@ -45,17 +67,26 @@ pub fn Destination.place(self, category_id: CategoryId) -> Place {
   )
 }
 
-// Maps the category that work is in now to one of the destination's: the one that was chosen, or
-// else the one of the same name. Nothing is guessed, since the category sets the rate.
+// Work in `source` may go to the category that was chosen, or if none was, to one of the same name.
+pub spec fn fits(place: Place, source: Place, chosen: CategoryId?) -> Bool {
+  if chosen is some(id) {
+    place.category_id == id
+  } else {
+    unicode.name_key(place.category_name) == unicode.name_key(source.category_name)
+  }
+}
+
+// Maps the category that work is in now to one of the destination's. Nothing is guessed, since the
+// category sets the rate.
 pub fn Destination.place_for(self, source: Place, chosen: CategoryId?) -> Place {
-  same_name = @by_name.get(unicode.name_key(source.category_name))
-  @place(
-    chosen
-      else same_name
-      else fail error.new(
-        422,
-        "choose a category of project {@project_id.value} for category {source.category_id.value}",
-        code: "unmapped_category",
-      )
+  claim succeeds == any place in @places { fits(place, source, chosen) }
+  claim if succeeds { @places.has(result) and fits(result, source, chosen) }
+  claim if succeeds { result.project_id == @project_id }
+
+  if chosen is some(id) { return @place(id) }
+  @by_name.get(name_of(source)) else fail error.new(
+    422,
+    "choose a category of project {@project_id.value} for category {source.category_id.value}",
+    code: "unmapped_category",
   )
 }
