@@ -10,6 +10,7 @@ import ./places { Destination }
 import ./pricing { Minutes }
 import ./refilings { Refiling }
 import ./replacing { Part, Step }
+import ./sources
 
 pub fn add_routes(edit router: http.Router<Text>) {
   router.change("POST /moves", move_entries)
@@ -23,7 +24,7 @@ type MovedList = List<Moved> where not it.is_empty(), "can't be empty"
 data Move is Json { entries: MovedList, project_id: ProjectId, reason: Notes = "" }
 
 fn move_entries(editor: Editor, edit tx: Tx, request: Move) -> Created<Refiling> {
-  olds = refilings.current_entries(editor, edit tx, request.entries.map(moved => moved.id))
+  olds = sources.current_entries(editor, edit tx, request.entries.map(moved => moved.id))
   destination = places.destination(editor, edit tx, request.project_id)
   var steps = List<Step>()
   for at, moved in request.entries {
@@ -49,7 +50,7 @@ type SplitParts = List<SplitPart> where 2 <= it.size <= 1000, "must have 2 to 10
 data Split is Json { entry_id: EntryId, parts: SplitParts, reason: Notes = "" }
 
 fn split_entry(editor: Editor, edit tx: Tx, request: Split) -> Created<Refiling> {
-  olds = refilings.current_entries(editor, edit tx, [request.entry_id])
+  olds = sources.current_entries(editor, edit tx, [request.entry_id])
   source = olds[0].work.place
   var destinations = Map<ProjectId, Destination>(), parts = List<Part>()
   for part in request.parts {
@@ -76,7 +77,7 @@ data Combination is Json {
 }
 
 fn combine_entries(editor: Editor, edit tx: Tx, request: Combination) -> Created<Refiling> {
-  olds = refilings.current_entries(editor, edit tx, request.entry_ids)
+  olds = sources.current_entries(editor, edit tx, request.entry_ids)
   destination = places.destination(editor, edit tx, request.project_id)
   mapped = olds.map(entry => destination.place_for(entry.work.place, request.category_id))
   if mapped.any(place => place.category_id != mapped[0].category_id) {
@@ -112,7 +113,7 @@ fn merge_projects(editor: Editor, edit tx: Tx, request: Merge) -> Created<Refili
     chosen[source_id] = destination.place(mapping.to_id).category_id
   }
 
-  steps = refilings.project_entries(editor, edit tx, project_id).map(entry => {
+  steps = sources.project_entries(editor, edit tx, project_id).map(entry => {
     work = entry.work
     place = destination.place_for(work.place, chosen.get(work.place.category_id))
     Step { olds: [entry], parts: [Part { place, minutes: work.minutes, notes: none }] }

@@ -12,12 +12,11 @@ import server/verbs { Verbs }
 import ./access {
   AccountId, CategoryId, ClientId, Editor, EntryId, InvoiceId, ProjectId, RefilingId, Staff, Viewer,
 }
-import ./books { CorrectionKind, Entry, Item, Status }
+import ./books { CorrectionKind, Item, Status }
 import ./discretion { Draft }
-import ./entries
 import ./fields { Paging }
 import ./pricing { Price, Terms }
-import ./replacing { Charged, New, Old, Refusal, Step }
+import ./replacing { New, Refusal, Step }
 
 pub fn add_routes(edit router: http.Router<Text>) {
   router.read("GET /refilings", list)
@@ -27,52 +26,6 @@ pub fn add_routes(edit router: http.Router<Text>) {
 pub type Kind = move | split | combination | merge
 pub Kind is Json
 pub Kind is Row
-
-// ## Reading the entries to replace
-
-data ChargedLine is Row { entry_id: EntryId, charged: Charged }
-
-fn with_charges(editor: Editor, edit tx: Tx, found: [Entry]) -> List<Old> {
-  ids = found.map(entry => entry.id)
-  lines = tx.all<ChargedLine>("select * from {access.lines(editor)} where entry_id = any({ids})")
-  charges = Map.of(lines, line => (line.entry_id, copy line.charged))
-  found.map(entry => Old {
-    id: entry.id,
-    work: entry.work,
-    charged: charges.get(entry.id),
-    involved: entry.involved_client_ids,
-  })
-}
-
-// Returns these entries in the order given. Each has to be open or billed.
-pub fn current_entries(editor: Editor, edit tx: Tx, ids: [EntryId]) -> List<Old> {
-  error.check(Set.of(ids).size == ids.size, "an entry is listed twice", code: "repeated_entry")
-  rows = entries.rows(editor.viewer())
-  found = Map.of(tx.all<Entry>("select * from {rows} where id = any({ids})"), entry => {
-    (entry.id, copy entry)
-  })
-
-  var listed = List<Entry>()
-  for id in ids {
-    entry = found.get(id) else fail error.not_found("there's no entry {id.value}")
-    if entry.status is :replaced | :withdrawn {
-      fail error.conflict("entry {id.value} is {entry.status}", code: "not_current")
-    }
-
-    listed.push(entry)
-  }
-
-  with_charges(editor, edit tx, listed)
-}
-
-// Returns all of a project's open and billed entries.
-pub fn project_entries(editor: Editor, edit tx: Tx, project_id: ProjectId) -> List<Old> {
-  found = tx.all<Entry>("""
-    select * from {entries.rows(editor.viewer())}
-    where project_id = {project_id} and status in ('open', 'billed') order by worked_on, id
-    """)
-  with_charges(editor, edit tx, found)
-}
 
 // ## Saving
 
