@@ -5,11 +5,12 @@ import server/db { Tx }
 import server/http { Created }
 import server/verbs { Verbs }
 import ./access { CategoryId, Editor, EntryId, ProjectId }
+import ./books { Place }
 import ./fields { Notes }
-import ./places { Destination }
+import ./places { Destination, fits }
 import ./pricing { Minutes }
 import ./refilings { Refiling }
-import ./replacing { Part, Step }
+import ./replacing { Old, Part, Step }
 import ./sources
 
 pub fn add_routes(edit router: http.Router<Text>) {
@@ -19,11 +20,30 @@ pub fn add_routes(edit router: http.Router<Text>) {
   router.change("POST /merges", merge_projects)
 }
 
+// The place is one that was read for this project during the request, and is right for the entry.
+spec fn is_place_for(place: Place, entry: Old, project_id: ProjectId, chosen: CategoryId?) -> Bool {
+  place.project_id == project_id
+    and fits(place, entry.work.place, chosen)
+    and any places.destination(_, _, _) returned destination { destination.places.has(place) }
+}
+
 data Moved is Json { id: EntryId, category_id: CategoryId? = none, notes: Notes? = none }
 type MovedList = List<Moved> where not it.is_empty(), "can't be empty"
 data Move is Json { entries: MovedList, project_id: ProjectId, reason: Notes = "" }
 
 fn move_entries(editor: Editor, edit tx: Tx, request: Move) -> Created<Refiling> {
+  claim before refilings.save(_, _, _, _, steps) {
+    steps.size == request.entries.size and any sources.current_entries(_, _, _) returned olds {
+      olds.size == steps.size and every at, moved in request.entries {
+        olds[at].id == moved.id
+          and steps[at].olds == [olds[at]]
+          and steps[at].parts is [part]
+          and part.notes == moved.notes
+          and is_place_for(part.place, olds[at], request.project_id, moved.category_id)
+      }
+    }
+  }
+
   olds = sources.current_entries(editor, edit tx, request.entries.map(moved => moved.id))
   destination = places.destination(editor, edit tx, request.project_id)
   var steps = List<Step>()
@@ -49,11 +69,34 @@ data SplitPart is Json {
 type SplitParts = List<SplitPart> where 2 <= it.size <= 1000, "must have 2 to 1000 parts"
 data Split is Json { entry_id: EntryId, parts: SplitParts, reason: Notes = "" }
 
+spec fn is_part_for(part: Part, asked: SplitPart, entry: Old) -> Bool {
+  project_id = asked.project_id else entry.work.place.project_id
+  part.minutes == asked.minutes
+    and part.notes == asked.notes
+    and is_place_for(part.place, entry, project_id, asked.category_id)
+}
+
 fn split_entry(editor: Editor, edit tx: Tx, request: Split) -> Created<Refiling> {
+  claim before refilings.save(_, _, _, _, steps) {
+    steps is [step]
+      and (any sources.current_entries(_, _, _) returned olds { step.olds == olds })
+      and step.olds is [entry]
+      and entry.id == request.entry_id
+      and step.parts.size == request.parts.size
+      and every at, asked in request.parts { is_part_for(step.parts[at], asked, entry) }
+  }
+
   olds = sources.current_entries(editor, edit tx, [request.entry_id])
   source = olds[0].work.place
   var destinations = Map<ProjectId, Destination>(), parts = List<Part>()
-  for part in request.parts {
+  for at, part in request.parts {
+    invariant parts.size == at
+    invariant every done in 0..at { is_part_for(parts[done], request.parts[done], olds[0]) }
+    invariant every id, known in destinations {
+      known.project_id == id
+        and any places.destination(_, _, _) returned read { read.places == known.places }
+    }
+
     project_id = part.project_id else source.project_id
     destination = destinations.get_or_insert_by(project_id, () => {
       places.destination(editor, edit tx, project_id)
@@ -77,10 +120,21 @@ data Combination is Json {
 }
 
 fn combine_entries(editor: Editor, edit tx: Tx, request: Combination) -> Created<Refiling> {
+  claim before refilings.save(_, _, _, _, steps) {
+    steps is [step]
+      and (any sources.current_entries(_, _, _) returned olds { step.olds == olds })
+      and step.olds.map(entry => entry.id) == request.entry_ids
+      and step.parts is [part]
+      and part.notes == request.notes
+      and every entry in step.olds {
+        is_place_for(part.place, entry, request.project_id, request.category_id)
+      }
+  }
+
   olds = sources.current_entries(editor, edit tx, request.entry_ids)
   destination = places.destination(editor, edit tx, request.project_id)
   mapped = olds.map(entry => destination.place_for(entry.work.place, request.category_id))
-  if mapped.any(place => place.category_id != mapped[0].category_id) {
+  if mapped.any(place => place != mapped[0]) {
     fail error.new(422, "choose one category for the entries", code: "unmapped_category")
   }
 
@@ -99,20 +153,51 @@ data Merge is Json {
   reason: Notes = "",
 }
 
-// Moves all of a project's work to another, and closes it.
-fn merge_projects(editor: Editor, edit tx: Tx, request: Merge) -> Created<Refiling> {
-  (project_id, into_id) = (request.project_id, request.into_project_id)
-  error.check(project_id != into_id, "a project can't be merged into itself", code: "same_project")
-  source = places.destination(editor, edit tx, project_id)
-  destination = places.destination(editor, edit tx, into_id)
+spec fn mapped_to(mappings: [Mapping], id: CategoryId) -> CategoryId? {
+  mappings.first_where(mapping => mapping.from_id == id)?.to_id
+}
+
+fn chosen_categories(
+  mappings: [Mapping],
+  source: Destination,
+  destination: Destination,
+) -> Map<CategoryId, CategoryId> {
+  claim if succeeds {
+    every id: CategoryId { result.get(id) == mapped_to(mappings, id) }
+  }
 
   var chosen = Map<CategoryId, CategoryId>()
-  for mapping in request.category_map {
+  for at, mapping in mappings {
+    invariant every id: CategoryId { chosen.get(id) == mapped_to(mappings[..at], id) }
+
     source_id = source.place(mapping.from_id).category_id
     error.check(not chosen.has(source_id), "a category is mapped twice", code: "repeated_category")
     chosen[source_id] = destination.place(mapping.to_id).category_id
   }
 
+  chosen
+}
+
+// Moves all of a project's work to another, and closes it.
+fn merge_projects(editor: Editor, edit tx: Tx, request: Merge) -> Created<Refiling> {
+  claim before refilings.save(_, _, _, _, steps) {
+    any sources.project_entries(_, _, from_id) returned olds {
+      from_id == request.project_id and steps.size == olds.size and every at, entry in olds {
+        chosen = mapped_to(request.category_map, entry.work.place.category_id)
+        steps[at].olds == [entry]
+          and steps[at].parts is [part]
+          and part.notes is none
+          and is_place_for(part.place, entry, request.into_project_id, chosen)
+      }
+    }
+  }
+
+  (project_id, into_id) = (request.project_id, request.into_project_id)
+  error.check(project_id != into_id, "a project can't be merged into itself", code: "same_project")
+  source = places.destination(editor, edit tx, project_id)
+  destination = places.destination(editor, edit tx, into_id)
+
+  chosen = chosen_categories(request.category_map, source, destination)
   steps = sources.project_entries(editor, edit tx, project_id).map(entry => {
     work = entry.work
     place = destination.place_for(work.place, chosen.get(work.place.category_id))
