@@ -8,3 +8,6 @@ limits src/main.stet
   // One file says which rows a statement can reach. Plain SQL can reach any.
   only src/access may use server/tables
   nobody may use db.unchecked
+
+  // Every refiling goes through refilings.save, which has the claims about what's saved.
+  only src/refilings may use src/access.refilings, src/access.replacements

@@ -12,17 +12,25 @@ pub data Draft { notes: Text, reader: ClientId }
 data Named is Row { id: ClientId, name: Text }
 
 pub fn check_notes(editor: Editor, edit tx: Tx, drafts: [Draft], involved: [ClientId]) {
+  claim if succeeds {
+    any Tx.all<Named>(_, _) returned clients { not names_another(drafts, clients) }
+  }
+
   clients =
     tx.all<Named>("select id, name from {access.clients(editor)} where id = any({involved})")
   refuse_names(drafts, clients)
 }
 
-fn refuse_names(drafts: [Draft], clients: [Named]) {
-  claim fails == any draft in drafts {
+spec fn names_another(drafts: [Draft], clients: [Named]) -> Bool {
+  any draft in drafts {
     any client in clients {
       client.id != draft.reader and has_name(folded(draft.notes), folded_name(client.name))
     }
   }
+}
+
+fn refuse_names(drafts: [Draft], clients: [Named]) {
+  claim fails == names_another(drafts, clients)
 
   names = clients.map(client => folded_name(client.name))
   for draft in drafts {

@@ -117,6 +117,12 @@ fn create(editor: Editor, edit tx: Tx, new: NewEntry) -> Created<EntryView> {
 data NewNotes is Json { notes: Notes }
 
 fn change_notes(editor: Editor, edit tx: Tx, id: EntryId, new: NewNotes) -> EntryView {
+  claim before Tx.must_change(_, _) {
+    any discretion.check_notes(_, _, drafts, _) returned _ {
+      drafts is [draft] and draft.notes == new.notes
+    }
+  }
+
   viewer = editor.viewer()
   entry = error.found(tx.find<Entry>(rows(viewer), id))
   if entry.status is :replaced | :withdrawn {

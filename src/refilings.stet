@@ -3,20 +3,16 @@
 import error
 import format
 import json { Json }
-import sql { Row }
-import time { Date }
+import sql { Everyone, Row }
 import server/db { Page, Tx }
 import server/http
 import server/row
 import server/verbs { Verbs }
-import ./access {
-  AccountId, CategoryId, ClientId, Editor, EntryId, InvoiceId, ProjectId, RefilingId, Staff, Viewer,
-}
-import ./books { CorrectionKind, Item, Status }
+import ./access { AccountId, ClientId, Editor, Entries, EntryId, Lines, RefilingId, Staff, Viewer }
 import ./discretion { Draft }
 import ./fields { Paging }
-import ./pricing { Price, Terms }
-import ./replacing { New, Refusal, Step }
+import ./postings { CorrectionRow, EntryRow, Posting, Stamp }
+import ./replacing { Outcome, Refusal, Step }
 
 pub fn add_routes(edit router: http.Router<Text>) {
   router.read("GET /refilings", list)
@@ -29,8 +25,29 @@ pub Kind is Row
 
 // ## Saving
 
-fn drafts_in(step: Step) -> List<Draft> {
-  step.parts.filter_map(part => Draft { notes: try part.notes, reader: part.place.client_id })
+spec fn has_notes_of(drafts: [Draft], step: Step) -> Bool {
+  every part in step.parts {
+    if part.notes is some(notes) {
+      any draft in drafts {
+        draft.notes == notes and draft.reader == part.place.client_id
+      }
+    }
+  }
+}
+
+fn drafts_in(steps: [Step]) -> List<Draft> {
+  claim every step in steps { has_notes_of(result, step) }
+
+  var drafts = List<Draft>()
+  for at, step in steps {
+    invariant every done in 0..at { has_notes_of(drafts, steps[done]) }
+
+    drafts += step.parts.filter_map(part => {
+      Draft { notes: try part.notes, reader: part.place.client_id }
+    })
+  }
+
+  drafts
 }
 
 fn refusal_error(refusal: Refusal, id: Int) -> error.Error {
@@ -44,47 +61,17 @@ fn refusal_error(refusal: Refusal, id: Int) -> error.Error {
   }
 }
 
-data EntryRow is Row {
-  id: EntryId,
-  made_in: Int,
-  status: Status,
-  client_id: ClientId,
-  project_id: ProjectId,
-  category_id: CategoryId,
-  worked_on: Date,
-  minutes: Int,
-  notes: Text,
-  terms: Terms,
-  price: Price,
-  involved_client_ids: List<ClientId>,
-}
-
-fn entry_row(id: EntryId, made_in: Int, new: New, involved: [ClientId]) -> EntryRow {
-  work = new.work
-  EntryRow {
-    id,
-    made_in,
-    status: if new.charge is none { :open } else { :billed },
-    client_id: work.place.client_id,
-    project_id: work.place.project_id,
-    category_id: work.place.category_id,
-    worked_on: work.worked_on,
-    minutes: work.minutes,
-    notes: work.notes,
-    terms: work.place.terms,
-    price: work.price,
-    involved_client_ids: involved,
+fn outcomes_of(steps: [Step]) -> List<Outcome> {
+  claim if succeeds {
+    result.size == steps.size
+      and every at, step in steps { replacing.is_outcome_of(result[at], step.olds, step.parts) }
   }
-}
 
-data CorrectionRow is Row {
-  kind: CorrectionKind,
-  replacement_id: Int,
-  issued_at: Moment,
-  client_id: ClientId,
-  entry_id: EntryId,
-  corrects_invoice_id: InvoiceId?,
-  item: Item,
+  steps.map(step => {
+    replacing.replace_entries(step.olds, step.parts) catch refusal {
+      fail refusal_error(refusal, step.olds[0].id.value)
+    }
+  })
 }
 
 // `credited_cents` is negative, as each credit is.
@@ -109,14 +96,36 @@ pub data Refiling is Json { summary: format.Flat<Summary>, replacements: List<Re
 
 // Every refiling is saved here. If any step is refused, nothing is.
 pub fn save(editor: Editor, edit tx: Tx, kind: Kind, reason: Str, steps: [Step]) -> Refiling {
-  outcomes = steps.map(step => {
-    replacing.replace_entries(step.olds, step.parts) catch refusal {
-      fail refusal_error(refusal, step.olds[0].id.value)
-    }
-  })
+  claim insert.calls.size <= 1
+  claim if succeeds { insert returned _ }
 
+  // What's inserted for each step keeps the promises of replacing.stet.
+  claim before insert(_, _, posted) {
+    any postings.post_all(outcomes, stamps, _) returned _ {
+      steps.size == outcomes.size == stamps.size == posted.size and every at, step in steps {
+        replacing.is_outcome_of(outcomes[at], step.olds, step.parts)
+          and postings.records(posted[at], outcomes[at], stamps[at])
+      }
+    }
+  }
+
+  // New notes have been checked for the name of every client who's involved, and each new entry
+  // remembers those clients.
+  claim before insert(_, _, posted) {
+    any discretion.check_notes(_, _, drafts, involved) returned _ {
+      (every step in steps { has_notes_of(drafts, step) })
+        and (every id: ClientId {
+          involved.has(id) == any step in steps { replacing.involves(step, id) }
+        })
+        and every posting in posted {
+          every entry in posting.entries { entry.involved_client_ids == involved }
+        }
+    }
+  }
+
+  outcomes = outcomes_of(steps)
   involved = replacing.involved_clients(steps)
-  discretion.check_notes(editor, edit tx, steps.flat_map(drafts_in), involved)
+  discretion.check_notes(editor, edit tx, drafts_in(steps), involved)
 
   minutes = outcomes.sum(outcome => outcome.new.sum(new => Int(new.work.minutes)))
   credited = outcomes.sum(outcome => outcome.credits.sum(credit => credit.item.amount_cents))
@@ -137,41 +146,32 @@ pub fn save(editor: Editor, edit tx: Tx, kind: Kind, reason: Str, steps: [Step])
   entry_ids =
     tx.execute_all<EntryId>("select nextval('entry_id_seq') from generate_series(1, {new_count})")
 
-  var new_entries = List<EntryRow>(), corrections = List<CorrectionRow>()
-  for at, outcome in outcomes {
-    (replacement_id, issued_at) = (replacement_ids[at], summary.made_at)
-    for credit in outcome.credits {
-      corrections.push(CorrectionRow {
-        kind: :credit,
-        replacement_id,
-        issued_at,
-        client_id: credit.client_id,
-        entry_id: credit.entry_id,
-        corrects_invoice_id: credit.invoice_id,
-        item: credit.item,
-      })
-    }
+  stamps =
+    replacement_ids.map(id => Stamp { replacement_id: id, issued_at: summary.made_at, involved })
+  retire(editor, edit tx, steps, replacement_ids)
+  insert(editor, edit tx, postings.post_all(outcomes, stamps, entry_ids))
+  find(editor.viewer(), edit tx, summary.id)
+}
 
-    for new in outcome.new {
-      entry_id = entry_ids[new_entries.size]
-      new_entries.push(entry_row(entry_id, replacement_id, new, involved))
-      item = new.charge else continue
-      corrections.push(CorrectionRow {
-        kind: :charge,
-        replacement_id,
-        issued_at,
-        client_id: new.work.place.client_id,
-        entry_id,
-        corrects_invoice_id: none,
-        item,
-      })
+fn insert(editor: Editor, edit tx: Tx, posted: [Posting]) {
+  claim Tx.insert_all.calls.size <= 2
+  claim if succeeds {
+    any Tx.insert_all<Entries, Everyone, EntryRow>(_, _, items, _) returned _ {
+      items == posted.flat_map(posting => copy posting.entries)
     }
   }
 
-  retire(editor, edit tx, steps, replacement_ids)
-  _ = tx.insert_all(access.entries(editor), new_entries)
-  _ = tx.insert_all(access.lines(editor), corrections)
-  find(editor.viewer(), edit tx, summary.id)
+  claim if succeeds {
+    any Tx.insert_all<Lines, Everyone, CorrectionRow>(_, _, items, _) returned _ {
+      items == posted.flat_map(posting => posting.credits + posting.charges)
+    }
+  }
+
+  _ = tx.insert_all(access.entries(editor), posted.flat_map(posting => copy posting.entries))
+  _ = tx.insert_all(
+    access.lines(editor),
+    posted.flat_map(posting => posting.credits + posting.charges),
+  )
 }
 
 // One statement marks all of the old entries. It looks each one's replacement up in a JSON object.

@@ -79,6 +79,40 @@ spec fn cancels(credit: Credit, entry: Old) -> Bool {
     and credit.item.amount_cents + charged.item.amount_cents == 0
 }
 
+// Open work gets no corrections. For billed work, each old entry gets one credit, and each new one
+// a charge.
+spec fn is_corrected(outcome: Outcome, olds: [Old]) -> Bool {
+  (if olds.any(entry => entry.charged is none) {
+    outcome.credits.is_empty() and every new in outcome.new { new.charge is none }
+  })
+    and if olds.any(entry => entry.charged is not none) {
+      outcome.credits.size == olds.size
+        and (every at, credit in outcome.credits { cancels(credit, olds[at]) })
+        and every new in outcome.new { new.charge is some(item) and is_charge_for(item, new.work) }
+    }
+}
+
+// A client reads only notes that were written for this part, or that were already theirs.
+spec fn has_own_notes(work: Work, part: Part, olds: [Old]) -> Bool {
+  if part.notes is some(written) {
+    work.notes == written
+  } else if olds.any(entry => entry.work.place.client_id != work.place.client_id) {
+    work.notes == ""
+  } else {
+    work.notes == "" or work.notes == olds[0].work.notes
+  }
+}
+
+// All of the above holds, and no minute is gained or lost.
+pub spec fn is_outcome_of(outcome: Outcome, olds: [Old], parts: [Part]) -> Bool {
+  not olds.is_empty()
+    and outcome.new.sum(new => new.work.minutes) == olds.sum(entry => entry.work.minutes)
+    and outcome.new.size == parts.size
+    and (every at, new in outcome.new { is_filed_as(new.work, parts[at], olds) })
+    and (every at, new in outcome.new { has_own_notes(new.work, parts[at], olds) })
+    and is_corrected(outcome, olds)
+}
+
 pub spec fn involves(step: Step, id: ClientId) -> Bool {
   (any part in step.parts { part.place.client_id == id })
     or any entry in step.olds { entry.work.place.client_id == id or entry.involved.has(id) }
@@ -89,41 +123,7 @@ pub spec fn involves(step: Step, id: ClientId) -> Bool {
 pub fn replace_entries(olds: [Old], parts: [Part]) -> Outcome {
   require not olds.is_empty()
   claim succeeds == is_allowed(olds, parts)
-
-  // No minute is gained or lost.
-  claim if succeeds {
-    result.new.sum(new => new.work.minutes) == olds.sum(entry => entry.work.minutes)
-  }
-
-  claim if succeeds {
-    result.new.size == parts.size
-      and every at, new in result.new { is_filed_as(new.work, parts[at], olds) }
-  }
-
-  // Open work gets no corrections.
-  claim if succeeds and olds.any(entry => entry.charged is none) {
-    result.credits.is_empty() and every new in result.new { new.charge is none }
-  }
-
-  // For billed work, each old entry gets one credit, and each new one a charge.
-  claim if succeeds and olds.any(entry => entry.charged is not none) {
-    result.credits.size == olds.size
-      and (every at, credit in result.credits { cancels(credit, olds[at]) })
-      and (every new in result.new { new.charge is some(item) and is_charge_for(item, new.work) })
-  }
-
-  // A client reads only notes that were written for this part, or that were already theirs.
-  claim if succeeds {
-    every at, new in result.new {
-      if parts[at].notes is some(written) {
-        new.work.notes == written
-      } else if olds.any(entry => entry.work.place.client_id != new.work.place.client_id) {
-        new.work.notes == ""
-      } else {
-        new.work.notes == "" or new.work.notes == olds[0].work.notes
-      }
-    }
-  }
+  claim if succeeds { is_outcome_of(result, olds, parts) }
 
   first = olds[0]
   if parts.sum(part => Int(part.minutes)) != olds.sum(entry => Int(entry.work.minutes)) {
