@@ -15,6 +15,7 @@ import ./corrections
 import ./database
 import ./entries
 import ./invoices
+import ./privacy
 import ./projects
 import ./refile
 import ./refilings

@@ -53,3 +53,8 @@ pub proof fn less_work_never_costs_more(less: Minutes, more: Minutes, terms: Ter
   require less <= more
   claim price_of(less, terms).amount_cents <= price_of(more, terms).amount_cents
 }
+
+pub proof fn there_is_one_price(price: Price, other: Price, worked: Int, terms: Terms) {
+  require is_price_of(price, worked, terms), is_price_of(other, worked, terms)
+  claim price == other
+}

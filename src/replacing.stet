@@ -28,7 +28,7 @@ pub type Refusal = minutes_differ | days_differ | partly_billed | already_there
 
 // ## What's promised
 
-spec fn is_allowed(olds: [Old], parts: [Part]) -> Bool {
+pub spec fn is_allowed(olds: [Old], parts: [Part]) -> Bool {
   parts.sum(part => part.minutes) == olds.sum(entry => entry.work.minutes)
     and (every entry in olds { entry.work.worked_on == olds[0].work.worked_on })
     and (every entry in olds { (entry.charged is none) == (olds[0].charged is none) })
@@ -92,14 +92,15 @@ spec fn is_corrected(outcome: Outcome, olds: [Old]) -> Bool {
     }
 }
 
-// A client reads only notes that were written for this part, or that were already theirs.
-spec fn has_own_notes(work: Work, part: Part, olds: [Old]) -> Bool {
+// A client reads only notes that were written for this part, or that were already theirs and
+// have followed a move.
+spec fn has_own_notes(work: Work, part: Part, olds: [Old], parts: [Part]) -> Bool {
   if part.notes is some(written) {
     work.notes == written
   } else if olds.any(entry => entry.work.place.client_id != work.place.client_id) {
     work.notes == ""
   } else {
-    work.notes == "" or work.notes == olds[0].work.notes
+    work.notes == if olds.size == 1 and parts.size == 1 { olds[0].work.notes } else { "" }
   }
 }
 
@@ -109,7 +110,7 @@ pub spec fn is_outcome_of(outcome: Outcome, olds: [Old], parts: [Part]) -> Bool 
     and outcome.new.sum(new => new.work.minutes) == olds.sum(entry => entry.work.minutes)
     and outcome.new.size == parts.size
     and (every at, new in outcome.new { is_filed_as(new.work, parts[at], olds) })
-    and (every at, new in outcome.new { has_own_notes(new.work, parts[at], olds) })
+    and (every at, new in outcome.new { has_own_notes(new.work, parts[at], olds, parts) })
     and is_corrected(outcome, olds)
 }
 
