@@ -111,3 +111,27 @@ pub fn move_entry(entry_id: Int, project_id: Int) -> Int {
 pub fn merge_json(project_id: Int, into_project_id: Int) -> Text {
   json.object().put("project_id", project_id).put("into_project_id", into_project_id).finish()
 }
+
+// Splits an entry in half, into each job's advice, with those notes.
+pub fn halves_json(entry_id: Int, minutes: Int, halves: [(Job, Str)]) -> Text {
+  parts = halves.map(((job, notes)) => {
+    json.object()
+      .put("minutes", minutes / 2)
+      .put("notes", notes)
+      .put("project_id", job.project)
+      .put("category_id", job.advice)
+      .finish()
+  })
+
+  "\{\"entry_id\":{entry_id},\"parts\":[{parts.join(",")}]}"
+}
+
+// Combines entries into a job's advice.
+pub fn combination_json(entry_ids: [Int], job: Job, notes: Str) -> Text {
+  json.object()
+    .put("entry_ids", entry_ids)
+    .put("project_id", job.project)
+    .put("category_id", job.advice)
+    .put("notes", notes)
+    .finish()
+}

@@ -3,11 +3,12 @@ import json
 import keys
 import server/access_test { Customer }
 import server/request_search
-import server/scenarios { Reply }
+import server/scenarios { Reply, TestClient }
 import server/two_worlds
 import ./helpers {
   Job, acme_audit, add_bookkeeper, add_client, add_contact, add_entry, add_job, bolt_launch,
-  consultant, fake_keys, issue_invoice, merge_json, move_entry, move_json, with_server,
+  combination_json, consultant, created_id, fake_keys, halves_json, issue_invoice, merge_json,
+  move_entry, move_json, with_server,
 }
 
 with scenarios
@@ -97,12 +98,60 @@ test "a client is sent the same bytes whatever the other side's names and notes 
   set_time_limit(5m)
   two_worlds.run(with_server, worlds => {
     audit = acme_audit()
+    ann = add_contact("ann", audit.client)
     _ = worlds.secretly_either(
       owner: consultant(),
-      outsiders: [add_contact("ann", audit.client)],
+      outsiders: [ann],
       () => trade_work_with("Bolt", audit),
       () => trade_work_with("Cove Holdings", audit),
     )
+    try_staff_writes(ann, audit)
     worlds.also_get(["/entries?status=replaced"])
   })
+}
+
+// Entries of each client are split between the two, and then one of each client's is combined into
+// each. All of the other side's names and notes are `name`, as are the notes of what's replaced.
+fn share_work_with(name: Str, audit: Job, is_billed: Bool) -> Reply {
+  staff = consultant()
+  other = add_job(add_client(name), "{name} project", 9000, 6, "nearest")
+  _ = staff.patch("/categories/{other.advice}", json.object().put("name", name).finish())
+  ids = [audit, other, audit, other, audit, other].map(job => add_entry(job, 40, name))
+  if is_billed {
+    _ = (issue_invoice(other.client), issue_invoice(audit.client))
+  }
+
+  _ = created_id(staff.post("/splits", halves_json(ids[0], 40, [(audit, "Kept"), (other, name)])))
+  _ = created_id(staff.post("/splits", halves_json(ids[1], 40, [(other, name), (audit, "")])))
+  _ = created_id(staff.post("/combinations", combination_json([ids[2], ids[3]], other, name)))
+  combined = staff.post("/combinations", combination_json([ids[5], ids[4]], audit, ""))
+  expect combined.status() == 201
+  combined
+}
+
+test "a client is sent the same bytes after splits and combinations that cross clients" {
+  set_time_limit(5m)
+  is_billed = each(false, true)
+  two_worlds.run(with_server, worlds => {
+    audit = acme_audit()
+    ann = add_contact("ann", audit.client)
+    _ = worlds.secretly_either(
+      owner: consultant(),
+      outsiders: [ann],
+      () => share_work_with("Bolt", audit, is_billed),
+      () => share_work_with("Cove Holdings", audit, is_billed),
+    )
+    try_staff_writes(ann, audit)
+    worlds.also_get(["/entries?status=replaced"])
+  })
+}
+
+// two_worlds can't make these requests up. In each scene, entry 1 or 2 is the other side's.
+fn try_staff_writes(contact: TestClient, job: Job) {
+  for id in [1, 2] {
+    expect contact.post("/splits", halves_json(id, 40, [(job, ""), (job, "")])).status() == 403
+    expect contact.post("/moves", move_json([id], job.project)).status() == 403
+    expect contact.patch("/entries/{id}", `{"notes":""}`).status() == 403
+    expect contact.delete("/entries/{id}").status() == 403
+  }
 }
