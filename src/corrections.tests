@@ -48,7 +48,9 @@ test "moving work back credits the correction, and staff can follow each step" {
     expect staff.get("/refilings/2").json_at("replacements.0.old_entry_ids") == "[{between}]"
 
     ann = add_contact("ann", audit.client)
-    for path in ["/refilings", "/refilings/1", "/corrections?refiling_id=1"] {
+    for path in [
+      "/refilings", "/refilings/1", "/corrections?refiling_id=1", "/entries?refiling_id=1",
+    ] {
       expect ann.get(path).status() == 403
     }
   })

@@ -2,6 +2,7 @@
 // network and clock.
 import json
 import keys { FakeKeys }
+import sql
 import server/db { Schema }
 import server/scenarios { Reply, TestClient, as_user }
 import server/test_db
@@ -16,6 +17,19 @@ pub fn fake_keys() -> FakeKeys {
 }
 
 pub fn with_server(scene: fn()) { test_db.run(main.main, database.Migrations.steps, scene) }
+
+// Each table's ids start in a range of their own, so an id can only be of one thing.
+pub fn with_distinct_ids(scene: fn()) {
+  inserts: List<Sql> = [
+    """
+      select setval('client_id_seq', 10000), setval('account_id_seq', 20000),
+        setval('project_id_seq', 30000), setval('category_id_seq', 40000),
+        setval('entry_id_seq', 50000), setval('line_id_seq', 60000),
+        setval('refiling_id_seq', 70000), setval('replacement_id_seq', 80000)
+      """,
+  ]
+  test_db.run(main.main, database.Migrations.steps, inserts: inserts, scene)
+}
 
 pub fn with_token(name: Str, token: Str) -> TestClient {
   as_user(name).with_header("authorization", "Bearer {token}")

@@ -8,7 +8,7 @@ import server/two_worlds
 import ./helpers {
   Job, acme_audit, add_bookkeeper, add_client, add_contact, add_entry, add_job, bolt_launch,
   combination_json, consultant, created_id, fake_keys, halves_json, issue_invoice, merge_json,
-  move_entry, move_json, with_server,
+  move_entry, move_json, with_distinct_ids, with_server,
 }
 
 with scenarios
@@ -27,7 +27,11 @@ fn set_up_client(name: Str) -> Customer {
   _ = staff.post("/splits", "\{\"entry_id\":{ids[1]},\"parts\":{halves}}")
   combination = json.object().put("entry_ids", ids[2..]).put("project_id", first.project)
   _ = staff.post("/combinations", combination.put("notes", name).finish())
-  _ = staff.post("/merges", merge_json(first.project, second.project))
+  mapping = "\{\"from_id\":{first.travel},\"to_id\":{second.advice}}"
+  merge = merge_json(first.project, second.project).replace("}", ",\"category_map\":[{mapping}]}")
+  _ = created_id(staff.post("/merges", merge))
+  _ = staff.post("/accounts", json.object().put("name", name).put("role", "consultant").finish())
+  _ = staff.delete("/entries/{add_entry(second, 4, name)}")
   _ = add_entry(second, 5, name)
   _ = staff.post("/invoices", "\{\"client_id\":{client},\"through\":\"2027-02-28\"}")
   _ = add_entry(second, 6, name)
@@ -62,12 +66,13 @@ test "each route keeps clients apart" {
   access_test.run(with_server, set_up_client)
 }
 
-// A search takes about 40 seconds, so only a few of the 128 seeds are tried.
+// A search takes about 30 seconds, so only a few of the 128 seeds are tried. It needs distinct ids
+// to tell which reply each came from, or it can't repeat a refiling on new entries.
 type Seed = u8 where it < 6
 
 test "no request gets a 500, or breaks one of the database's rules" (seed: Seed) {
   set_time_limit(5m)
-  request_search.run(with_server, seed, set_up_client, requests: 150)
+  request_search.run(with_distinct_ids, seed, set_up_client, requests: 150)
 }
 
 // Gives the other side all of its names and notes. Invoiced work then moves both ways, and its
