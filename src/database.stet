@@ -223,5 +223,53 @@ pub Migrations is db.Schema {
       "create_turn",
       "create table turn (id bigint primary key); insert into turn values (1)",
     ),
+
+    // The next two rules each take over from one above, and ask for all that it did and more. A
+    // second rule on the same rows would slow a large merge.
+    db_rules.on_update(
+      "entry_keeps_work_and_terms",
+      "entry",
+      """
+        (new.id, new.client_id, new.project_id, new.category_id, new.worked_on, new.minutes)
+            = (old.id, old.client_id, old.project_id, old.category_id, old.worked_on, old.minutes)
+          and (new.rate_cents, new.increment_minutes, new.rounding)
+            = (old.rate_cents, old.increment_minutes, old.rounding)
+          and (new.billed_minutes, new.amount_cents) = (old.billed_minutes, old.amount_cents)
+          and coalesce(new.made_in, 0) = coalesce(old.made_in, 0)
+          and new.involved_client_ids = old.involved_client_ids
+          and (old.status = 'open'
+            or (old.status = 'billed' and new.status in ('billed', 'replaced')))
+        """,
+    ),
+    db_rules.drop("entry_keeps_its_work"),
+
+    // A billed entry has a line that charges for it, and any other has a credit for each charge.
+    // Each has the entry's figures, which a credit negates, and the two have the same names and
+    // invoice. A correction is in the replacement that made its entry, or that ended it.
+    db_rules.always(
+      "entry_matches_its_lines",
+      "entry",
+      """
+        (select
+          count(*) filter (where kind <> 'credit') - count(*) filter (where kind = 'credit')
+              = (case when entry.status = 'billed' then 1 else 0 end)
+            and count(*) = count(*) filter (
+              where (line.worked_on, line.rate_cents) = (entry.worked_on, entry.rate_cents)
+                and case when kind = 'credit' then
+                  (-line.minutes, -line.billed_minutes, -line.amount_cents, replacement_id)
+                    = (entry.minutes, entry.billed_minutes, entry.amount_cents, entry.replaced_in)
+                else
+                  (line.minutes, line.billed_minutes, line.amount_cents)
+                      = (entry.minutes, entry.billed_minutes, entry.amount_cents)
+                    and (kind = 'invoiced' or replacement_id = entry.made_in)
+                    and corrects_invoice_id is null
+                end)
+            and (count(*) < 2
+              or (min(project_name), min(category_name)) = (max(project_name), max(category_name))
+                and coalesce(max(invoice_id), 0) = coalesce(max(corrects_invoice_id), 0))
+          from line where entry_id = entry.id)
+        """,
+    ),
+    db_rules.drop("entry_agrees_with_ledger"),
   ]
 }

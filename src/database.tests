@@ -26,42 +26,100 @@ fn outcome(statements: [Sql]) -> Text {
 }
 
 // Entry 1 costs 120.00, is on invoice 1, and was replaced by entry 2, which was charged 72.00.
-// Project 1 is merged, and entry 3 is open.
+// Project 1 is merged, and entry 3 is like entry 2, but open.
 fn with_books(scene: fn()) {
   with_server(() => {
     (audit, launch) = (acme_audit(), bolt_launch())
     _ = (add_entry(audit, 50), issue_invoice(audit.client))
     _ = consultant().post("/merges", merge_json(audit.project, launch.project))
-    _ = add_entry(launch, 10)
+    _ = add_entry(launch, 50)
     scene()
   })
 }
 
-fn add_line(kind: Str, entry_id: Int, minutes: Int, cents: Int, invoice_id: Int? = none) -> Sql {
+// A line of the ledger. By default it's the right credit for entry 2, in replacement 2.
+data Line {
+  kind: Text = "credit",
+  entry_id: Int = 2,
+  replacement_id: Int? = 2,
+  invoice_id: Int? = none,
+  corrects_invoice_id: Int? = none,
+  worked_on: Text = "2027-02-01",
+  project_name: Text = "Launch",
+  category_name: Text = "Advice",
+  minutes: Int = -50,
+  billed_minutes: Int = -48,
+  rate_cents: Int = 9000,
+  amount_cents: Int = -7200,
+}
+
+fn Line.insert(self) -> Sql {
   """
-    insert into line (kind, client_id, entry_id, worked_on, project_name, category_name, minutes,
-      billed_minutes, rate_cents, amount_cents, invoice_id, replacement_id, issued_at)
-    select {kind}, client_id, id, worked_on, '', '', {minutes}, 0, 0, {cents}, {invoice_id},
-      case when {invoice_id is none} then 2 end, case when {invoice_id is none} then now() end
-    from entry where id = {entry_id}
+    insert into line (kind, client_id, entry_id, replacement_id, invoice_id, corrects_invoice_id,
+      worked_on, project_name, category_name, minutes, billed_minutes, rate_cents, amount_cents,
+      issued_at)
+    values ({@kind}, 2, {@entry_id}, {@replacement_id}, {@invoice_id}, {@corrects_invoice_id},
+      {@worked_on}::text::date, {@project_name}, {@category_name}, {@minutes}, {@billed_minutes},
+      {@rate_cents}, {@amount_cents}, case when {@invoice_id is none} then now() end)
     """
 }
 
-// Replaces entry 2 by a new entry 4, as a move would.
-fn replace_by_hand(credit_cents: Int, is_charged: Bool) -> List<Sql> {
-  var statements: List<Sql> = [
-    "insert into replacement (id, refiling_id) values (2, 1)",
-    "update entry set status = 'replaced', replaced_in = 2 where id = 2",
-    add_line("credit", 2, -50, credit_cents),
-    """
-      insert into entry (id, made_in, client_id, project_id, category_id, worked_on, minutes, notes,
-        rate_cents, increment_minutes, rounding, billed_minutes, amount_cents, status)
-      values (4, 2, 2, 2, 4, '2027-02-01', 50, '', 0, 1, 'up', 0, 0,
-        case when {is_charged} then 'billed' else 'open' end)
-      """,
+// The line, with its day, its rate, its billed time and the invoice that it corrects wrong in turn.
+fn Line.miscopied(self) -> List<Line> {
+  [
+    Line { ..self, worked_on: "2027-02-02" },
+    Line { ..self, rate_cents: 1 },
+    Line { ..self, billed_minutes: @billed_minutes + 6 },
+    Line { ..self, corrects_invoice_id: 2 },
   ]
-  if is_charged { statements.push(add_line("charge", 4, 50, 0)) }
-  statements
+}
+
+// The right charge for entry 4.
+fn charge() -> Line {
+  Line {
+    kind: "charge",
+    entry_id: 4,
+    category_name: "Travel",
+    minutes: 50,
+    billed_minutes: 48,
+    rate_cents: 4500,
+    amount_cents: 3600,
+  }
+}
+
+fn begin(replacement_id: Int) -> Sql {
+  "insert into replacement (id, refiling_id) values ({replacement_id}, 1)"
+}
+
+fn retire(id: Int, replacement_id: Int) -> Sql {
+  "update entry set status = 'replaced', replaced_in = {replacement_id} where id = {id}"
+}
+
+// By default it's entry 4, with 50 minutes of Bolt's travel, made in replacement 2.
+data Entry {
+  id: Int = 4,
+  made_in: Int? = 2,
+  status: Text = "open",
+  rate_cents: Int = 4500,
+  increment_minutes: Int = 6,
+  rounding: Text = "nearest",
+  billed_minutes: Int = 48,
+  amount_cents: Int = 3600,
+}
+
+fn Entry.insert(self) -> Sql {
+  """
+    insert into entry (id, made_in, client_id, project_id, category_id, worked_on, minutes, notes,
+      rate_cents, increment_minutes, rounding, billed_minutes, amount_cents, status)
+    values ({@id}, {@made_in}, 2, 2, 4, '2027-02-01', 50, '', {@rate_cents}, {@increment_minutes},
+      {@rounding}, {@billed_minutes}, {@amount_cents}, {@status})
+    """
+}
+
+// Replaces entry 2 by entry 4, as a move would. That's billed if it's given a charge.
+fn replace_by_hand(lines: [Line]) -> List<Sql> {
+  status = if lines.any(line => line.kind == "charge") { "billed" } else { "open" }
+  [begin(2), retire(2, 2), Entry { status }.insert()] + lines.map(line => line.insert())
 }
 
 test "the database keeps an invoice as it was issued" {
@@ -72,8 +130,9 @@ test "the database keeps an invoice as it was issued" {
     expect outcome(["delete from invoice"]).contains("line_client_id_invoice_id_fkey")
 
     _ = (issue_invoice(2), add_entry(Job { client: 2, project: 2, advice: 3, travel: 4 }, 1))
+    free = Line { entry_id: 4, minutes: 1, billed_minutes: 0, amount_cents: 0 }
     free_line = [
-      add_line("invoiced", 4, 1, 0, 2),
+      Line { ..free, kind: "invoiced", invoice_id: 2, replacement_id: none }.insert(),
       "update entry set status = 'billed' where id = 4",
     ]
     expect outcome(free_line).contains("invoice_adds_up")
@@ -82,10 +141,85 @@ test "the database keeps an invoice as it was issued" {
 
 test "the database refuses a wrong credit, half a pair and a second charge" {
   with_books(() => {
-    expect outcome(replace_by_hand(-7199, true)).contains("entry_agrees_with_ledger")
-    expect outcome(replace_by_hand(-7200, false)).contains("corrections_are_paired")
-    expect outcome([add_line("charge", 2, 50, 7200)]).contains("charged_once")
-    expect outcome(replace_by_hand(-7200, true)) == "saved"
+    short = Line { amount_cents: -7199 }
+    expect outcome(replace_by_hand([short, charge()])).contains("entry_matches_its_lines")
+    expect outcome(replace_by_hand([Line {}])).contains("corrections_are_paired")
+    expect outcome([Line { ..charge(), entry_id: 2 }.insert()]).contains("charged_once")
+    expect outcome(replace_by_hand([Line {}, charge()])) == "saved"
+  })
+}
+
+test "the database refuses a credit or a charge that says anything else" {
+  with_books(() => {
+    _ = issue_invoice(2)
+    for credit in Line {}.miscopied()
+        + [Line { project_name: "Audit" }, Line { category_name: "Tax" }] {
+      expect outcome(replace_by_hand([credit, charge()])).contains("entry_matches_its_lines")
+    }
+
+    for wrong in charge().miscopied() + [Line { ..charge(), amount_cents: 3601 }] {
+      expect outcome(replace_by_hand([Line {}, wrong])).contains("entry_matches_its_lines")
+    }
+  })
+}
+
+test "the database wants a line for a billed entry, and a credit when it's replaced" {
+  with_books(() => {
+    unbilled: Sql = "update entry set status = 'billed' where id = 3"
+    expect outcome([unbilled]).contains("entry_matches_its_lines")
+    expect outcome(replace_by_hand([])).contains("entry_matches_its_lines")
+
+    // A credit for an invoice's line has to name that invoice.
+    _ = issue_invoice(2)
+    moved = [begin(2), retire(3, 2), Entry { status: "billed" }.insert(), charge().insert()]
+    credit = Line { entry_id: 3, corrects_invoice_id: 2 }
+    unnamed = Line { ..credit, corrects_invoice_id: none }
+    expect outcome(moved[..] + [unnamed.insert()]).contains("entry_matches_its_lines")
+    expect outcome(moved[..] + [credit.insert()]) == "saved"
+  })
+}
+
+test "the database refuses a correction that's filed under another replacement" {
+  with_books(() => {
+    strays = [Line { replacement_id: 1 }, Line { ..charge(), replacement_id: 1 }]
+    expect outcome(replace_by_hand(strays)).contains("entry_matches_its_lines")
+
+    // The credit for the billed entry is paired with a charge for the open one.
+    of_open = [begin(2), retire(3, 2), Entry { status: "billed" }.insert(), charge().insert()]
+    of_billed = [begin(3), retire(2, 3), Entry { id: 5, made_in: 3 }.insert(), Line {}.insert()]
+    expect outcome(of_open[..] + of_billed).contains("entry_matches_its_lines")
+  })
+}
+
+test "the database lets only an entry's notes and status change" {
+  with_books(() => {
+    id = each(2, 3)
+    changes: List<Sql> = [
+      "rate_cents = rate_cents + 1",
+      "increment_minutes = 3",
+      "rounding = case when id = 2 then 'down' else 'up' end",
+      "billed_minutes = billed_minutes + 6",
+      "involved_client_ids = array[2]",
+    ]
+    for change in changes {
+      expect outcome(["update entry set {change} where id = {id}"])
+        .contains("entry_keeps_work_and_terms")
+    }
+
+    expect outcome(["update entry set notes = 'Call' where id = {id}"]) == "saved"
+  })
+}
+
+test "the database refuses a replacement that lacks new entries, old ones or both" {
+  with_books(() => {
+    expect outcome([begin(2), retire(3, 2)]).contains("replacement_keeps_minutes")
+    expect outcome([begin(2), Entry {}.insert()]).contains("replacement_keeps_minutes")
+    expect outcome([begin(2)]).contains("replacement_keeps_minutes")
+
+    // An entry can't stand in for its own successor either.
+    circular: Sql = "update entry set made_in = 2 where id = 3"
+    expect outcome([begin(2), circular, retire(3, 2)]).contains("entry_keeps_work_and_terms")
+    expect outcome([begin(2), retire(3, 2), Entry {}.insert()]) == "saved"
   })
 }
 
@@ -93,7 +227,8 @@ test "the database keeps every minute" {
   with_books(() => {
     vanished: Sql = "update entry set status = 'replaced', replaced_in = 1 where id = 3"
     expect outcome([vanished]).contains("replacement_keeps_minutes")
-    expect outcome(["update entry set minutes = 9 where id = 3"]).contains("entry_keeps_its_work")
+    expect outcome(["update entry set minutes = 9 where id = 3"])
+      .contains("entry_keeps_work_and_terms")
     expect outcome(["delete from entry where id = 3"]).contains("entry_is_kept")
     stranded: Sql = "update project set merged_into_id = 1 where id = 2"
     expect outcome([stranded]).contains("merged_project_is_empty")
