@@ -4,8 +4,7 @@ import json
 import keys
 import server/scenarios { Reply, TestClient }
 import ./helpers {
-  Job, add_client, add_contact, add_entry, add_job, consultant, entry_json, fake_keys, merge_json,
-  move_json, with_server,
+  add_category, add_client, add_contact, add_project, consultant, fake_keys, with_server,
 }
 
 with scenarios
@@ -17,67 +16,139 @@ table Project | client: Int | increment: Int | rounding: Str {
   launch      | 2           | 6              | "nearest"
 }
 
+// Each project has advice, and only two have travel.
+table Category  | project: Project | title: Str | first_rate: Int {
+  audit_advice  | :audit           | "Advice"   | 12_000
+  audit_travel  | :audit           | "Travel"   | 6001
+  tax_filing    | :tax             | "Filing"   | 3100
+  tax_advice    | :tax             | "ADVICE"   | 7777
+  launch_travel | :launch          | "Travel"   | 4000
+  launch_advice | :launch          | "Advice"   | 9050
+}
+
 fn Project.id(self) -> Int { Int(self) + 1 }
+fn Category.id(self) -> Int { Int(self) + 1 }
+fn Project.categories(self) -> List<Category> { Category.all.filter(each => each.project == self) }
+
+// Which category a request names, if any. A `foreign` one isn't the destination's.
+type Choice = by_name | first | second | foreign
+
+fn Choice.category(self, to: Project) -> Category? {
+  match self {
+    :by_name => none
+    :first => to.categories()[0]
+    :second => to.categories()[1]
+    :foreign => Category.all.first_where(each => each.project != to)
+  }
+}
+
+fn Choice.json(self, to: Project) -> Text {
+  if @category(to) is some(chosen) { "{chosen.id()}" } else { "null" }
+}
+
+// Returns none if the work has no place there.
+fn Choice.place(self, source: Category, to: Project) -> Category? {
+  to.categories().first_where(each => {
+    if self == :by_name {
+      each.title.lower_ascii() == source.title.lower_ascii()
+    } else {
+      each == @category(to)
+    }
+  })
+}
 
 type Pick = Int where 0 <= it < 12  // Chooses among the current entries.
 type Worked = Int where 1 <= it <= 200
 type Rate = Int where 0 <= it <= 30_000
+type Increment = Int where 1 <= it <= 30
 
 type Action =
-  | record(Project, Worked)
+  | record(Category, Worked)
+  | withdraw(Pick)
   | invoice(Project)
-  | set_rate(Project, Rate)
-  | move(Pick, Project)
-  | split(Pick, Worked, Project)
-  | combine(Pick, Pick, Project)
-  | merge(Project, Project)
+  | set_rate(Category, Rate)
+  | set_increment(Project, Increment)
+  | move(Pick, Project, Choice)
+  | move_two(Pick, Pick, Project, Choice, Choice)
+  | split(Pick, Worked, Project, Choice)
+  | combine(Pick, Pick, Project, Choice)
+  | merge(Project, Project, Choice, Choice)  // It has a choice for each of the source's categories.
 
 type Actions = List<Action> where it.size <= 14
 
-data Filed { id: Int, project: Project, minutes: Int, rate: Int, notes: Text, is_billed: Bool }
+data Filed {
+  id: Int,
+  category: Category,
+  minutes: Int,
+  rate: Int,
+  increment: Int,
+  notes: Text,
+  is_billed: Bool,
+  invoice_id: Int? = none,
+}
+
+fn Filed.project(self) -> Project { @category.project }
+fn Filed.client(self) -> Int { @category.project.client }
+
+fn Filed.billed_minutes(self) -> Int {
+  over = @minutes % @increment
+  goes_up =
+    over > 0 and (@project() == :audit or (@project() == :launch and 2 * over >= @increment))
+  @minutes - over + if goes_up { @increment } else { 0 }
+}
 
 fn Filed.cents(self) -> Int {
-  step = @project.increment
-  over = @minutes % step
-  goes_up = over > 0 and (@project == :audit or (@project == :launch and 2 * over >= step))
-  sixtieths = (@minutes - over + if goes_up { step } else { 0 }) * @rate
+  sixtieths = @billed_minutes() * @rate
   sixtieths / 60 + if sixtieths % 60 >= 30 { 1 } else { 0 }
 }
+
+// A credit's sign is -1, and a charge's is 1.
+data Correction { filed: Filed, sign: Int }
 
 data Model {
   entries: List<Filed> = [],
   last_id: Int = 0,
-  rates: [Int; 3] = [12_000, 7777, 9050],
+  worked: Int = 0,  // The minutes that were recorded and not withdrawn.
+  rates: List<Int> = Category.all.map(category => category.first_rate),
+  increments: List<Int> = Project.all.map(project => project.increment),
   merged: List<Project> = [],
-  invoices: List<Text> = [],           // Each as it was first sent.
-  corrections: List<(Int, Int)> = [],  // Each one's client and amount.
+  invoices: List<Text> = [],  // Each as it was first sent.
+  corrections: List<Correction> = [],
 }
 
-fn Model.pick(self, pick: Pick) -> Filed { @entries[pick % @entries.size] }
+fn Model.pick(self, pick: Pick) -> Filed? { @entries.get(pick % max(@entries.size, 1)) }
 
-fn Model.add(edit self, filed: Filed) {
+// The next entry, on today's terms.
+fn Model.next(edit self, category: Category, minutes: Int, notes: Str, is_billed: Bool) -> Filed {
   @last_id += 1
-  @entries.push(Filed { ..filed, id: @last_id })
+  (rate, increment) = (@rates[Int(category)], @increments[Int(category.project)])
+  Filed { id: @last_id, category, minutes, rate, increment, notes, is_billed }
 }
 
-fn Model.replace(edit self, olds: [Filed], parts: [(Project, Int, Text)]) {
+fn Model.replace(edit self, olds: [Filed], parts: [(Category, Int, Text)]) {
   for gone in olds {
     @entries.retain(filed => filed.id != gone.id)
-    if gone.is_billed { @corrections.push((gone.project.client, -gone.cents())) }
+    if gone.is_billed { @corrections.push(Correction { filed: gone, sign: -1 }) }
   }
 
-  for (project, minutes, notes) in parts {
-    stays = olds.all(gone => gone.project == project and gone.rate == olds[0].rate)
-    rate = if stays { olds[0].rate } else { @rates[Int(project)] }
-    filed = Filed { id: 0, project, minutes, rate, notes, is_billed: olds[0].is_billed }
-    @add(filed)
-    if filed.is_billed { @corrections.push((project.client, filed.cents())) }
+  Filed { rate, increment, is_billed, .. } = olds[0]
+  for (category, minutes, notes) in parts {
+    stays =
+      olds.all(gone => (gone.category, gone.rate, gone.increment) == (category, rate, increment))
+    today = @next(category, minutes, notes, is_billed)
+    filed = if stays { Filed { ..today, rate, increment } } else { today }
+    @entries.push(filed)
+    if is_billed { @corrections.push(Correction { filed, sign: 1 }) }
   }
 }
 
-fn Model.move(edit self, filed: Filed, to: Project) {
-  notes = if filed.project.client == to.client { filed.notes } else { "" }
-  @replace([filed], [(to, filed.minutes, notes)])
+// Moves each entry to its place, if they all have one.
+fn Model.move_all(edit self, moves: [(Filed, Category?)]) {
+  for (filed, place) in moves {
+    to = place else panic("the move was allowed")
+    notes = if filed.client() == to.project.client { filed.notes } else { "" }
+    @replace([filed], [(to, filed.minutes, notes)])
+  }
 }
 
 // Expects the server to accept a request exactly if the model allows it.
@@ -87,135 +158,240 @@ fn is_done(path: Str, request: Str, is_allowed: Bool) -> Bool {
   is_allowed
 }
 
-fn Model.act(edit self, jobs: [Job], action: Action) {
-  match action {
-    :record(project, minutes) => {
-      notes = "Note {@last_id}"
-      request = entry_json(jobs[Int(project)], minutes, notes)
-      if is_done("/entries", request, not @merged.has(project)) {
-        @add(Filed { id: 0, project, minutes, rate: @rates[Int(project)], notes, is_billed: false })
-      }
-    }
-    :invoice(project) => {
-      due = @entries.filter(filed => filed.project.client == project.client and not filed.is_billed)
-      if is_done("/invoices", "\{\"client_id\":{project.client}}", not due.is_empty()) {
-        invoice = consultant().get("/invoices/{@invoices.size + 1}")
-        expect invoice.int_at("total_cents") == due.sum(filed => filed.cents())
-        @invoices.push(invoice.body)
-        for edit filed in @entries {
-          if filed.project.client == project.client { filed.is_billed = true }
-        }
-      }
-    }
-    :set_rate(project, rate) => {
-      _ = consultant().patch("/categories/{jobs[Int(project)].advice}", "\{\"rate_cents\":{rate}}")
-      @rates[Int(project)] = rate
-    }
-    :move(pick, to) => {
-      filed = @pick(pick)
-      is_allowed = to != filed.project and not @merged.has(to)
-      if is_done("/moves", move_json([filed.id], to.id()), is_allowed) { @move(filed, to) }
-    }
-    :split(pick, minutes, to) => {
-      filed = @pick(pick)
-      rest = filed.minutes - minutes
-      request = "\{\"entry_id\":{filed.id},\"parts\":[\{\"minutes\":{rest},\"notes\":\"Rest\"},"
-        + "\{\"minutes\":{minutes},\"notes\":\"Part\",\"project_id\":{to.id()}}]}"
-      if is_done("/splits", request, rest > 0 and not @merged.has(to)) {
-        @replace([filed], [(filed.project, rest, "Rest"), (to, minutes, "Part")])
-      }
-    }
-    :combine(one, other, to) => {
-      (a, b) = (@pick(one), @pick(other))
-      request = json.object().put("entry_ids", [a.id, b.id]).put("project_id", to.id())
-      is_allowed = a.id != b.id and a.is_billed == b.is_billed and not @merged.has(to)
-      if is_done("/combinations", request.put("notes", "Both").finish(), is_allowed) {
-        @replace([a, b], [(to, a.minutes + b.minutes, "Both")])
-      }
-    }
-    :merge(source, to) => {
-      is_allowed = source != to and not @merged.has(source) and not @merged.has(to)
-      if is_done("/merges", merge_json(source.id(), to.id()), is_allowed) {
-        for filed in @entries.filter(filed => filed.project == source) { @move(filed, to) }
-        @merged.push(source)
-      }
-    }
+fn Model.record(edit self, category: Category, minutes: Int) {
+  notes = "Note {@last_id}"
+  request = json.object()
+    .put("project_id", category.project.id())
+    .put("category_id", category.id())
+    .put("worked_on", "2027-02-01")
+    .put("minutes", minutes)
+    .put("notes", notes)
+  if is_done("/entries", request.finish(), not @merged.has(category.project)) {
+    filed = @next(category, minutes, notes, false)
+    @entries.push(filed)
+    @worked += minutes
   }
 }
 
+fn Model.withdraw(edit self, filed: Filed) {
+  expect consultant().delete("/entries/{filed.id}").status()
+    == if filed.is_billed { 409 } else { 204 }
+  if not filed.is_billed {
+    @entries.retain(each => each.id != filed.id)
+    @worked -= filed.minutes
+  }
+}
+
+fn Model.invoice(edit self, client: Int) {
+  due = @entries.filter(filed => filed.client() == client and not filed.is_billed)
+  if not is_done("/invoices", "\{\"client_id\":{client}}", not due.is_empty()) { return }
+
+  invoice_id = @invoices.size + 1
+  invoice = consultant().get("/invoices/{invoice_id}")
+  expect invoice.int_at("total_cents") == due.sum(filed => filed.cents())
+  for at, filed in due { compare_line(invoice, "lines.{at}", filed, 1) }
+  @invoices.push(invoice.body)
+  for edit filed in @entries {
+    if due.has(filed) { filed = Filed { ..filed, is_billed: true, invoice_id } }
+  }
+}
+
+fn Model.move(edit self, asked: [(Filed, Choice)], to: Project) {
+  moves = asked.map(((filed, choice)) => (copy filed, choice.place(filed.category, to)))
+  listed = asked.map(((filed, choice)) => "\{\"id\":{filed.id},\"category_id\":{choice.json(to)}}")
+  request = "\{\"entries\":[{listed.join(",")}],\"project_id\":{to.id()}}"
+  is_allowed = not @merged.has(to)
+    and Set.of(asked.map(((filed, _)) => filed.id)).size == asked.size
+    and moves.all(((filed, place)) => place is not none and place != filed.category)
+  if is_done("/moves", request, is_allowed) { @move_all(moves) }
+}
+
+fn Model.split(edit self, filed: Filed, minutes: Int, to: Project, choice: Choice) {
+  (rest, place) = (filed.minutes - minutes, choice.place(filed.category, to))
+  request = """
+    \{"entry_id":{filed.id},"parts":[\{"minutes":{rest},"notes":"Rest"},
+      \{"minutes":{minutes},"notes":"Part","project_id":{to.id()},"category_id":{choice.json(to)}}]}
+    """
+  is_allowed = rest > 0 and place is not none and not @merged.has(to)
+  if is_done("/splits", request, is_allowed) and place is some(category) {
+    @replace([filed], [(filed.category, rest, "Rest"), (category, minutes, "Part")])
+  }
+}
+
+fn Model.combine(edit self, a: Filed, b: Filed, to: Project, choice: Choice) {
+  place = choice.place(a.category, to)
+  request = """
+    \{"entry_ids":[{a.id},{b.id}],"notes":"Both",
+      "project_id":{to.id()},"category_id":{choice.json(to)}}
+    """
+  is_allowed = a.id != b.id
+    and a.is_billed == b.is_billed
+    and place is not none
+    and place == choice.place(b.category, to)
+    and not @merged.has(to)
+  if is_done("/combinations", request, is_allowed) and place is some(category) {
+    @replace([a, b], [(category, a.minutes + b.minutes, "Both")])
+  }
+}
+
+fn Model.merge(edit self, source: Project, to: Project, choices: [Choice]) {
+  choice_for = Map.of([0, 1], at => (source.categories()[at], choices[at]))
+  mappings = choice_for.filter_map((category, choice) => {
+    "\{\"from_id\":{category.id()},\"to_id\":{(try choice.category(to)).id()}}"
+  })
+
+  request = """
+    \{"project_id":{source.id()},"into_project_id":{to.id()},"category_map":[{mappings.join(",")}]}
+    """
+  moves = @entries.filter(filed => filed.project() == source).map(filed => {
+    (copy filed, choice_for[filed.category].place(filed.category, to))
+  })
+
+  is_allowed = source != to
+    and not (@merged.has(source) or @merged.has(to) or choices.has(:foreign))
+    and moves.all(((_, place)) => place is not none)
+  if is_done("/merges", request, is_allowed) {
+    @move_all(moves)
+    @merged.push(source)
+  }
+}
+
+fn Model.act(edit self, action: Action) {
+  match action {
+    :record(category, minutes) => @record(category, minutes)
+    :withdraw(pick) => @withdraw(@pick(pick) else return)
+    :invoice(project) => @invoice(project.client)
+    :set_rate(category, rate) => {
+      _ = consultant().patch("/categories/{category.id()}", "\{\"rate_cents\":{rate}}")
+      @rates[Int(category)] = rate
+    }
+    :set_increment(project, minutes) => {
+      _ = consultant().patch("/projects/{project.id()}", "\{\"increment_minutes\":{minutes}}")
+      @increments[Int(project)] = minutes
+    }
+    :move(pick, to, choice) => @move([(@pick(pick) else return, choice)], to)
+    :move_two(one, other, to, choice, other_choice) =>
+      @move([(@pick(one) else return, choice), (@pick(other) else return, other_choice)], to)
+    :split(pick, minutes, to, choice) => @split(@pick(pick) else return, minutes, to, choice)
+    :combine(one, other, to, choice) =>
+      @combine(@pick(one) else return, @pick(other) else return, to, choice)
+    :merge(source, to, choice, other_choice) => @merge(source, to, [choice, other_choice])
+  }
+}
+
+// An entry, an invoice's line and a correction all have these.
+fn compare_figures(reply: Reply, item: Str, filed: Filed, sign: Int) {
+  expect reply.text_at("{item}.project_name") == filed.project().name
+  expect reply.text_at("{item}.category_name") == filed.category.title
+  expect reply.int_at("{item}.rate_cents") == filed.rate
+  expect reply.int_at("{item}.minutes") == sign * filed.minutes
+  expect reply.int_at("{item}.billed_minutes") == sign * filed.billed_minutes()
+  expect reply.int_at("{item}.amount_cents") == sign * filed.cents()
+}
+
+fn compare_line(reply: Reply, item: Str, filed: Filed, sign: Int) {
+  expect reply.int_at("{item}.entry_id") == filed.id
+  compare_figures(reply, item, filed, sign)
+}
+
 fn Model.compare(self, client: Int, statement: Reply) {
-  own = @entries.filter(filed => filed.project.client == client).reversed()
+  own = @entries.filter(filed => filed.client() == client).reversed()
   expect statement.int_at("entries.items.size") == own.size
   for at, filed in own {
     item = "entries.items.{at}"
     expect statement.int_at("{item}.id") == filed.id
-    expect statement.int_at("{item}.project_id") == filed.project.id()
-    expect statement.int_at("{item}.minutes") == filed.minutes
-    expect statement.int_at("{item}.amount_cents") == filed.cents()
+    expect statement.int_at("{item}.project_id") == filed.project().id()
+    expect statement.int_at("{item}.category_id") == filed.category.id()
     expect statement.text_at("{item}.notes") == filed.notes
     expect statement.text_at("{item}.status") == if filed.is_billed { "billed" } else { "open" }
+    compare_figures(statement, item, filed, 1)
   }
 
-  shown = List.filled_by(statement.int_at("corrections.items.size"), at => {
-    (client, statement.int_at("corrections.items.{at}.amount_cents"))
-  })
-
-  expect shown.reversed() == @corrections.filter(correction => correction.0 == client)
+  corrections = @corrections.filter(correction => correction.filed.client() == client).reversed()
+  expect statement.int_at("corrections.items.size") == corrections.size
+  for at, correction in corrections {
+    item = "corrections.items.{at}"
+    compare_line(statement, item, correction.filed, correction.sign)
+    corrected = json.parse(statement.json_at(item)).at("corrects_invoice_id").opt_int()
+    expect corrected == correction.filed.invoice_id
+  }
 
   // Whatever has happened, a client has been billed for just the billed work that's now theirs.
   owed = own.filter(filed => filed.is_billed).sum(filed => filed.cents())
   expect statement.int_at("totals.billed_cents") == owed
 }
 
-fn play(actions: [Action]) {
+// Returns how many refilings were saved.
+fn play(actions: [Action]) -> Int {
+  var saved = 0
   with_server(() => {
     contacts = [add_contact("ann", add_client("Acme")), add_contact("bo", add_client("Bolt"))]
-    var model = Model {}
-    jobs = Project.all.map(project => {
-      rate = model.rates[Int(project)]
-      add_job(project.client, project.name, rate, project.increment, project.rounding)
-    })
+    for project in Project.all {
+      _ = add_project(project.client, project.name, project.increment, project.rounding)
+    }
+
+    for each in Category.all {
+      _ = add_category(each.project.id(), each.title, each.first_rate)
+    }
 
     // Each run begins with some billed work and some open.
+    var model = Model {}
     for action in [
-      Action.record(:audit, 50),
-      :record(:tax, 125),
+      Action.record(:audit_advice, 50),
+      :record(:tax_advice, 125),
+      :record(:audit_travel, 80),
       :invoice(:audit),
-      :record(:launch, 33),
-      :record(:audit, 7),
+      :record(:launch_advice, 33),
+      :record(:audit_advice, 7),
+      :record(:tax_filing, 64),
     ] {
-      model.act(jobs, action)
+      model.act(action)
     }
 
     for action in actions {
-      model.act(jobs, action)
-      for at, contact in contacts { model.compare(at + 1, contact.get("/statement")) }
+      model.act(action)
+      statements = contacts.map(contact => contact.get("/statement"))
+      for at, statement in statements { model.compare(at + 1, statement) }
+      expect statements.sum(statement => statement.int_at("totals.minutes")) == model.worked
     }
 
     for at, issued in model.invoices {
       expect consultant().get("/invoices/{at + 1}").body == issued
     }
+
+    saved = consultant().get("/refilings").int_at("items.size")
   })
+
+  saved
 }
 
 test "the server agrees with a plain model" (actions: Actions) {
   set_time_limit(5m)
-  play(actions)
+  _ = play(actions)
 }
 
 test "the server agrees with the model through each kind of action" {
-  play([
-    :set_rate(:audit, 20_001),
-    :split(0, 20, :launch),
-    :move(0, :launch),
-    :combine(2, 3, :tax),
-    :record(:tax, 9),
+  actions: List<Action> = [
+    :set_rate(:audit_advice, 20_001),
+    :set_increment(:audit, 20),
+    :split(0, 20, :launch, :by_name),
+    :move(0, :launch, :by_name),
+    :combine(1, 2, :tax, :by_name),
+    :move(0, :tax, :by_name),  // It's refused, since that project has no travel.
+    :move_two(0, 1, :launch, :by_name, :first),
+    :record(:tax_advice, 9),
     :invoice(:launch),
-    :move(0, :tax),
-    :merge(:launch, :audit),
+    :split(0, 5, :audit, :second),
+    :combine(0, 1, :tax, :first),
+    :move(0, :tax, :first),
+    :merge(:launch, :audit, :by_name, :second),
+    :record(:audit_travel, 11),
+    :withdraw(7),
     :invoice(:audit),
-    :merge(:audit, :tax),
-    :record(:audit, 5),
-    :combine(0, 1, :tax),
-  ])
+    :merge(:audit, :tax, :by_name, :by_name),  // So is this.
+    :merge(:audit, :tax, :by_name, :first),
+    :record(:audit_advice, 5),
+    :combine(0, 1, :tax, :second),
+  ]
+  expect play(actions) == 10
 }
