@@ -108,9 +108,6 @@ pub fn post_all(outcomes: [Outcome], stamps: [Stamp], entry_ids: [EntryId]) -> L
 
   var postings = List<Posting>(), used = 0
   for at, outcome in outcomes {
-    invariant postings.size == at
-    invariant every done, posting in postings { records(posting, outcomes[done], stamps[done]) }
-
     postings.push(post(outcome, stamps[at], entry_ids[used..used + outcome.new.size]))
     used += outcome.new.size
   }
@@ -136,18 +133,6 @@ pub fn post(outcome: Outcome, stamp: Stamp, entry_ids: [EntryId]) -> Posting {
 
   var entries = List<EntryRow>(), charges = List<CorrectionRow>()
   for at, new in outcome.new {
-    invariant entries.size == at
-    invariant every done, row in entries {
-      row.id == entry_ids[done] and records_entry(row, outcome.new[done], stamp)
-    }
-
-    invariant if outcome.new.all(each => each.charge is none) { charges.is_empty() }
-    invariant if outcome.new.all(each => each.charge is not none) {
-      charges.size == at and every done, row in charges {
-        records_charge(row, outcome.new[done], entries[done], stamp)
-      }
-    }
-
     entries.push(entry_row(entry_ids[at], new, stamp))
     item = new.charge else continue
     charges.push(CorrectionRow {

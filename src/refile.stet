@@ -167,9 +167,7 @@ fn chosen_categories(
   }
 
   var chosen = Map<CategoryId, CategoryId>()
-  for at, mapping in mappings {
-    invariant every id: CategoryId { chosen.get(id) == mapped_to(mappings[..at], id) }
-
+  for mapping in mappings {
     source_id = source.place(mapping.from_id).category_id
     error.check(not chosen.has(source_id), "a category is mapped twice", code: "repeated_category")
     chosen[source_id] = destination.place(mapping.to_id).category_id

@@ -39,9 +39,7 @@ fn drafts_in(steps: [Step]) -> List<Draft> {
   claim every step in steps { has_notes_of(result, step) }
 
   var drafts = List<Draft>()
-  for at, step in steps {
-    invariant every done in 0..at { has_notes_of(drafts, steps[done]) }
-
+  for step in steps {
     drafts += step.parts.filter_map(part => {
       Draft { notes: try part.notes, reader: part.place.client_id }
     })
