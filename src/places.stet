@@ -35,6 +35,9 @@ fn Destination.new(project_id: ProjectId, places: [Place]) -> Destination {
 
 pub fn destination(editor: Editor, edit tx: Tx, project_id: ProjectId) -> Destination {
   claim if succeeds { result.project_id == project_id }
+  claim if succeeds {
+    any Tx.all<Place>(_, _) returned found { result.places == found }
+  }
 
   is_merged = error.found(
     tx.one<Bool>(

@@ -95,6 +95,7 @@ pub data Refiling is Json { summary: format.Flat<Summary>, replacements: List<Re
 // Every refiling is saved here. If any step is refused, nothing is.
 pub fn save(editor: Editor, edit tx: Tx, kind: Kind, reason: Str, steps: [Step]) -> Refiling {
   claim insert.calls.size <= 1
+  claim Tx.insert_all.calls.size <= 2
   claim if succeeds { insert returned _ }
 
   // What's inserted for each step keeps the promises of replacing.stet.
