@@ -1,6 +1,10 @@
 import keys
+import tasks
 import server/scenarios
-import ./helpers { add_bookkeeper, add_client, consultant, fake_keys, with_server, with_token }
+import ./helpers {
+  acme_audit, add_bookkeeper, add_client, add_entry, keep_the_turn, consultant, fake_keys,
+  with_server, with_token,
+}
 
 with scenarios
 with Keys, keys.KeyChecks = fake_keys()
@@ -32,5 +36,26 @@ test "a client's account belongs to a client, and no other does" {
     }
 
     expect consultant().get("/accounts").int_at("items.1.client_id") == 1
+  })
+}
+
+test "an invoice that's waiting its turn isn't issued once its sender's token has ended" {
+  with_server(() => {
+    (bookkeeper, audit) = (add_bookkeeper(), acme_audit())
+    _ = add_entry(audit, 50)
+    (_, issued, ended) = tasks.all(
+      () => keep_the_turn(1s),
+      () => {
+        scenarios.wait(200ms)
+        bookkeeper.post("/invoices", `{"client_id":1}`)
+      },
+      () => {
+        scenarios.wait(400ms)
+        consultant().delete("/accounts/2/token")
+      },
+    )
+
+    expect ended.status() == 204 and issued.status() == 401
+    expect consultant().get("/invoices").int_at("items.size") == 0
   })
 }

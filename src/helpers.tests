@@ -3,7 +3,7 @@
 import json
 import keys { FakeKeys }
 import sql
-import server/db { Schema }
+import server/db { Db, Schema }
 import server/scenarios { Reply, TestClient, as_user }
 import server/test_db
 import ./database
@@ -29,6 +29,19 @@ pub fn with_distinct_ids(scene: fn()) {
       """,
   ]
   test_db.run(main.main, database.Migrations.steps, inserts: inserts, scene)
+}
+
+// Takes the turn to change the books, as a large merge would, and keeps it for this long. A
+// transaction can't sleep, so it passes the time in round trips.
+pub fn keep_the_turn(time: Duration) {
+  until = Clock.now() + time
+  with db.Pool = db.new_pool(), Db = test_db.of_scene() {
+    db.transaction(tx => {
+      while Clock.now() < until {
+        _ = tx.one<Int>(db.unchecked("select id from turn for update"))
+      }
+    })
+  }
 }
 
 pub fn with_token(name: Str, token: Str) -> TestClient {
