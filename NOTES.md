@@ -13,7 +13,7 @@
 4. Nobody pays twice for the same work, and no invoiced work is left unbilled by a move.
 5. Moved work costs what its new project's rates and rounding say.
 6. A client sees only their own entries, invoices and corrections, and never the name or notes of the client on the other side of a move.
-7. Only the consultant and her bookkeeper change the books.
+7. Only the consultant and her bookkeeper change the books, and nothing is saved with a token once I've ended or replaced it.
 
 ## Other rules
 - One server holds one consultant's books, in one currency, with no tax and no record of payments.
@@ -31,5 +31,6 @@
 - Invoices are numbered from 1 across all clients, with no gaps.
 - Names of clients are unique, as are those of a client's projects. Those of a project's categories are unique whatever their case.
 - Changes to the books take turns, so recording time waits while a large merge runs.
+- Ending or replacing a token waits for any change that it's saving. One that's still waiting its turn gets 401.
 - `ADMIN_TOKEN` always signs in the consultant, until the setting is changed.
 - An entry has 1 to 100,000 minutes, on a day in the years 1900 to 9999. A rate is 0 to 100,000,000 cents an hour, and an increment 1 to 1,440 minutes. A name has up to 200 characters, and notes 4,000. A split has up to 1,000 parts, and a request up to 1 MiB.

@@ -20,32 +20,50 @@ pub type Role = client | bookkeeper | consultant
 pub Role is Json
 pub Role is Row
 
+// Whoever sent a request, and the hash of the token that they sent. ADMIN_TOKEN has none.
+pub type Bearer { account_id: Int, token_hash: [u8; 32]? }
+
+pub type Router = http.Router<Bearer>
+
 // The consultant or her bookkeeper.
-pub type Staff = http.Staff<Text>
+pub type Staff = http.Staff<Bearer>
 
 // She alone decides who may sign in.
-pub type Consultant = verbs.HasRole<Text, 2>
+pub type Consultant = verbs.HasRole<Bearer, 2>
 expect Int(Role.consultant) == 2
 
 // A migration adds this account.
-const consultant_id: Str = "1"
+const consultant_id = 1
 
 data TokenOwner is Row { id: Int, role: Role }
 
 // The consultant's token is a setting. Every other is stored, as its hash.
-pub fn sign_in(request: http.SignInRequest, admin_token: keys.Key) -> auth.SignIn<Text> {
+pub fn sign_in(request: http.SignInRequest, admin_token: keys.Key) -> auth.SignIn<Bearer> {
   proof = auth.verify_key("ADMIN_TOKEN", request.bearer(), admin_token) catch e {
     return auth.key_unavailable(e)
   }
 
   if proof is not none {
-    return auth.by_proof_lookup(proof, _ => :found(copy consultant_id, Int(Role.consultant)))
+    admin = Bearer { account_id: consultant_id, token_hash: none }
+    return auth.by_proof_lookup_with_id(proof, _ => :found(admin, Int(Role.consultant)), name_of)
   }
 
-  auth.by_hash(request.bearer(), hash => {
-    owner = Accounts.whole().find_by_token<TokenOwner>("token_hash", hash) else return :unknown
-    :found("{owner.id}", Int(owner.role))
-  })
+  auth.by_hash_with_id(request.bearer(), hash => find_bearer(hash), name_of)
+}
+
+fn find_bearer(token_hash: [u8; 32]) -> auth.LookupResult<Bearer> {
+  owner = Accounts.whole().find_by_token<TokenOwner>("token_hash", token_hash) else return :unknown
+  :found(Bearer { account_id: owner.id, token_hash }, Int(owner.role))
+}
+
+fn name_of(bearer: Bearer) -> Text { "{bearer.account_id}" }
+
+// A token may end after `sign_in`, while its request waits. So a write looks it up again, and keeps
+// it from being ended or replaced until the commit.
+fn Bearer.hold_token(self, edit tx: db.Tx) {
+  hash = @token_hash else return
+  _ = tx.one<Int>("select id from {Accounts.rows()} where token_hash = {hash} for share")
+    else fail error.new(401, "that token has ended", code: "token_ended")
 }
 
 // ## Tables
@@ -130,22 +148,38 @@ Turn is tables.Shared { name = "turn" }
 
 // ## What the consultant changes
 
-pub fn accounts(_: Consultant) -> Writable<Accounts, Everyone> { Accounts.rows() }
-pub fn clients_to_sign_in(_: Consultant) -> Rows<Clients> { Clients.rows().read_only() }
+// The consultant, as she changes accounts. She doesn't wait for a turn, so that a token can be
+// ended during someone else's merge.
+pub check Keyholder {}
+
+pub Keyholder is verbs.Caller<Bearer> {
+  checks = ["consultant"]
+  role = Int(Role.consultant)
+
+  fn admit(take by: http.SignedIn<Bearer>, _given: (), edit tx: db.Tx) -> Keyholder {
+    by.id.hold_token(edit tx)
+    Keyholder {}
+  }
+}
+
+pub fn accounts(_: Keyholder) -> Writable<Accounts, Everyone> { Accounts.rows() }
+pub fn accounts_to_list(_: Consultant) -> Rows<Accounts> { Accounts.rows().read_only() }
+pub fn clients_to_sign_in(_: Keyholder) -> Rows<Clients> { Clients.rows().read_only() }
 
 // ## What staff change
 
 // A member of staff whose turn it is to change the books. Admitting one takes a lock until the
 // commit, so what a handler has read stays true, across all copies of the server. Serializable
 // transactions wouldn't do, since a long merge would lose to every entry that's recorded meanwhile.
-pub check Editor { pub readonly account_id: Text }
+pub check Editor { pub readonly account_id: Int }
 
-pub Editor is verbs.Caller<Text> {
+pub Editor is verbs.Caller<Bearer> {
   checks = ["staff"]
 
   fn admit(take by: Staff, _given: (), edit tx: db.Tx) -> Editor {
     _ = row.required(tx.one<Int>("select id from {Turn.rows()} where id = 1 for update"))
-    Editor { account_id: by.id }
+    by.id.hold_token(edit tx)
+    Editor { account_id: by.id.account_id }
   }
 }
 
@@ -165,14 +199,14 @@ type Scope = every_client | one_client(ClientId)
 // Someone who reads the books. Staff see all of them, and a client sees their own part.
 pub check Viewer { scope: Scope }
 
-pub Viewer is verbs.Caller<Text> {
+pub Viewer is verbs.Caller<Bearer> {
   checks = ["account"]
 
-  fn admit(take by: http.SignedIn<Text>, _given: (), edit tx: db.Tx) -> Viewer {
+  fn admit(take by: http.SignedIn<Bearer>, _given: (), edit tx: db.Tx) -> Viewer {
     if by.role >= Int(Role.bookkeeper) { return Viewer { scope: :every_client } }
     client_id = tx.one<ClientId>("""
       select client_id from {Accounts.rows()}
-      where id = {by.id}::text::bigint and client_id is not null
+      where id = {by.id.account_id} and client_id is not null
       """)
       else fail error.forbidden()
     Viewer { scope: :one_client(client_id) }

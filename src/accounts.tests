@@ -2,9 +2,9 @@ import keys
 import tasks
 import server/scenarios
 import ./helpers {
-  Job, acme_audit, bolt_launch, combination_json, created_id, entry_json, halves_json, merge_json,
-  move_json, add_bookkeeper, add_client, add_entry, keep_the_turn, consultant, fake_keys,
-  with_server, with_token,
+  Job, acme_audit, add_bookkeeper, add_client, add_entry, bolt_launch, combination_json, consultant,
+  created_id, entry_json, fake_keys, halves_json, keep_the_turn, merge_json, move_json, with_server,
+  with_token,
 }
 
 with scenarios

@@ -9,7 +9,7 @@ import server/verbs { Verbs }
 import ./access { ClientId, Editor, Staff }
 import ./fields { Name, Notes, Paging }
 
-pub fn add_routes(edit router: http.Router<Text>) {
+pub fn add_routes(edit router: access.Router) {
   router.change("POST /clients", create)
   router.read("GET /clients", list)
   router.read("GET /clients/:id", show)

@@ -9,7 +9,7 @@ import ./access { ClientId, EntryId, InvoiceId, LineId, RefilingId, Viewer }
 import ./books { CorrectionKind }
 import ./fields { Paging }
 
-pub fn add_routes(edit router: http.Router<Text>) { router.query("GET /corrections", list) }
+pub fn add_routes(edit router: access.Router) { router.query("GET /corrections", list) }
 
 // A credit's minutes and amount are negative. It has a `corrects_invoice_id` unless it takes back
 // an earlier correction. The corrections of a pair have the same `replacement_id`.

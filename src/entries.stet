@@ -15,7 +15,7 @@ import ./fields { Day, Notes, Paging }
 import ./places
 import ./pricing { Minutes, Rounding }
 
-pub fn add_routes(edit router: http.Router<Text>) {
+pub fn add_routes(edit router: access.Router) {
   router.change("POST /entries", create)
   router.query("GET /entries", list)
   router.query("GET /entries/:id", show)

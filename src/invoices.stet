@@ -12,7 +12,7 @@ import ./books { Entry, Item }
 import ./entries
 import ./fields { Day, Paging }
 
-pub fn add_routes(edit router: http.Router<Text>) {
+pub fn add_routes(edit router: access.Router) {
   router.change("POST /invoices", issue)
   router.query("GET /invoices", list)
   router.query("GET /invoices/:id", show)

@@ -24,7 +24,7 @@ import ./statements
 // One invoice or refiling may cover years of a project's entries.
 const bulk = http.Options { time_limit: 5m, cpu: 5s, memory: 1 << 30 }
 
-fn add_routes(edit router: http.Router<Text>) {
+fn add_routes(edit router: access.Router) {
   accounts.add_routes(edit router)
   clients.add_routes(edit router)
   projects.add_routes(edit router)

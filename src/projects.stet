@@ -12,7 +12,7 @@ import ./access { CategoryId, ClientId, Editor, ProjectId, Staff }
 import ./fields { Name, Paging }
 import ./pricing { HourlyRate, Increment, Rounding }
 
-pub fn add_routes(edit router: http.Router<Text>) {
+pub fn add_routes(edit router: access.Router) {
   router.change("POST /projects", create)
   router.read("GET /projects", list)
   router.read("GET /projects/:id", show)

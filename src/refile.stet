@@ -13,7 +13,7 @@ import ./refilings { Refiling }
 import ./replacing { Old, Part, Step }
 import ./sources
 
-pub fn add_routes(edit router: http.Router<Text>) {
+pub fn add_routes(edit router: access.Router) {
   router.change("POST /moves", move_entries)
   router.change("POST /splits", split_entry)
   router.change("POST /combinations", combine_entries)

@@ -14,7 +14,7 @@ import ./fields { Paging }
 import ./postings { CorrectionRow, EntryRow, Posting, Stamp }
 import ./replacing { Outcome, Refusal, Step }
 
-pub fn add_routes(edit router: http.Router<Text>) {
+pub fn add_routes(edit router: access.Router) {
   router.read("GET /refilings", list)
   router.query("GET /refilings/:id", show)
 }
@@ -132,7 +132,7 @@ pub fn save(editor: Editor, edit tx: Tx, kind: Kind, reason: Str, steps: [Step])
   summary = row.required(tx.execute_one<Summary>("""
     insert into {access.refilings(editor)}
       (kind, reason, account_id, made_at, minutes, credited_cents, charged_cents)
-    values ({kind}, {reason}, {editor.account_id}::text::bigint, now(),
+    values ({kind}, {reason}, {editor.account_id}, now(),
       {minutes}, {credited}, {charged})
     returning *
     """))

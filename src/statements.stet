@@ -12,7 +12,7 @@ import ./entries { EntryView }
 import ./fields
 import ./invoices { Invoice }
 
-pub fn add_routes(edit router: http.Router<Text>) { router.query("GET /statement", show) }
+pub fn add_routes(edit router: access.Router) { router.query("GET /statement", show) }
 
 // These cover all of the client's history. `billed_cents` is the invoices and corrections together.
 data Totals is Json, Row {
