@@ -2,6 +2,7 @@
 import keys
 import tasks
 import server/scenarios { Reply }
+import server/test_db
 import ./helpers {
   acme_audit, add_bookkeeper, add_entry, bolt_launch, consultant, entry_json, fake_keys,
   issue_invoice, merge_json, move_json, with_server,
@@ -39,6 +40,19 @@ test "an entry that's invoiced while it's moved is paid for once, by its new cli
     expect replies[0].status() == 201 and total(audit.client, "billed_cents") == 0
     owed = if replies[1].status() == 201 { "billed_cents" } else { "open_cents" }
     expect total(launch.client, owed) == 7200
+  })
+}
+
+test "a credit isn't dated before the invoice that it corrects" {
+  with_server(() => {
+    (audit, launch) = (acme_audit(), bolt_launch())
+    request = move_json([add_entry(audit, 50)], launch.project)
+    _ = at_once(("/moves", request), ("/invoices", `{"client_id":1}`))
+    early = test_db.rows("""
+      select line.id from line join invoice on invoice.id = line.corrects_invoice_id
+      where line.issued_at < invoice.issued_at
+      """)
+    expect early.is_empty()
   })
 }
 
