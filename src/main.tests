@@ -4,8 +4,8 @@ import tasks
 import server/scenarios { Reply }
 import server/test_db
 import ./helpers {
-  acme_audit, add_bookkeeper, add_entry, bolt_launch, consultant, entry_json, fake_keys,
-  issue_invoice, merge_json, move_json, with_server,
+  Job, acme_audit, add_bookkeeper, add_entry, bolt_launch, combination_json, consultant, entry_json,
+  fake_keys, halves_json, issue_invoice, keep_the_turn, merge_json, move_json, with_server,
 }
 
 with scenarios
@@ -53,6 +53,38 @@ test "a credit isn't dated before the invoice that it corrects" {
       where line.issued_at < invoice.issued_at
       """)
     expect early.is_empty()
+  })
+}
+
+test "whatever is issued is dated when its turn came, and not when it was asked for" {
+  audit = Job { client: 1, project: 1, advice: 1, travel: 2 }
+  (path, request) = each(
+    ("/invoices", `{"client_id":1}`),
+    ("/moves", move_json([1], 2)),
+    ("/splits", halves_json(1, 50, [(audit, ""), (audit, "")])),
+    ("/combinations", combination_json([1, 2], audit, "")),
+    ("/merges", merge_json(1, 2)),
+  )
+  with_server(() => {
+    _ = (acme_audit(), bolt_launch(), add_entry(audit, 50), add_entry(audit, 10))
+    _ = (issue_invoice(audit.client), add_entry(audit, 5))
+    earliest = Clock.now() + 1s
+    (_, reply) = tasks.all(
+      () => keep_the_turn(1s),
+      () => {
+        scenarios.wait(200ms)
+        consultant().post(path, request)
+      },
+    )
+
+    expect reply.status() == 201
+    on_time = test_db.rows("""
+      select bool_and(at between {earliest} and {Clock.now()})::text from (
+        select issued_at as at from invoice where id > 1
+        union all select issued_at from line where kind <> 'invoiced'
+        union all select made_at from refiling) dates
+      """)
+    expect on_time == [[some("true")]]
   })
 }
 
