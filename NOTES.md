@@ -28,7 +28,7 @@
 - Invoices and corrections have no notes, since they could never be taken back.
 - A merge is all or nothing. The merged project takes no more work, and that can't be undone. Its categories aren't copied, and only those with work need a place.
 - With `nearest`, a tie rounds up. With `nearest` or `down`, a short entry can bill nothing. Half a cent rounds up, on each entry.
-- Invoices are numbered from 1 across all clients, with no gaps.
+- Invoices are numbered from 1 across all clients, with no gaps. Invoices and corrections are dated by the database's clock as they're saved, so their dates are in the order of issue.
 - Names of clients are unique, as are those of a client's projects. Those of a project's categories are unique whatever their case.
 - Changes to the books take turns, so recording time waits while a large merge runs.
 - Ending or replacing a token waits for any change that it's saving. One that's still waiting its turn gets 401.

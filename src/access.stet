@@ -171,6 +171,7 @@ pub fn clients_to_sign_in(_: Keyholder) -> Rows<Clients> { Clients.rows().read_o
 // A member of staff whose turn it is to change the books. Admitting one takes a lock until the
 // commit, so what a handler has read stays true, across all copies of the server. Serializable
 // transactions wouldn't do, since a long merge would lose to every entry that's recorded meanwhile.
+// Date a row by `clock_timestamp()`, since `now()` is from before the wait for the turn.
 pub check Editor { pub readonly account_id: Int }
 
 pub Editor is verbs.Caller<Bearer> {

@@ -90,7 +90,8 @@ fn issue(editor: Editor, edit tx: Tx, new: NewInvoice) -> Created<InvoiceView> {
   total_cents = open.sum(entry => Int(entry.work.price.amount_cents))
   invoice_id = row.required(tx.execute_one<InvoiceId>("""
     insert into {invoices} (id, client_id, client_name, issued_at, line_count, total_cents)
-    values ({number}, {client_id}, {client_name}, now(), {open.size}, {total_cents}) returning id
+    values ({number}, {client_id}, {client_name}, clock_timestamp(), {open.size}, {total_cents})
+    returning id
     """))
 
   _ = tx.insert_all(

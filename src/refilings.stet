@@ -132,7 +132,7 @@ pub fn save(editor: Editor, edit tx: Tx, kind: Kind, reason: Str, steps: [Step])
   summary = row.required(tx.execute_one<Summary>("""
     insert into {access.refilings(editor)}
       (kind, reason, account_id, made_at, minutes, credited_cents, charged_cents)
-    values ({kind}, {reason}, {editor.account_id}, now(),
+    values ({kind}, {reason}, {editor.account_id}, clock_timestamp(),
       {minutes}, {credited}, {charged})
     returning *
     """))
