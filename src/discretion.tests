@@ -50,6 +50,22 @@ test "a no-break space doesn't get a name past a move" {
   })
 }
 
+test "a client's whole name doesn't get past a move by how it's typed" {
+  (name, notes) = each(
+    ("O'Brien", "From O\u{2019}Brien"),
+    ("Acme, Inc.", "From Acme Inc"),
+    ("東芝", "Q1東芝の監査"),
+    ("Sony", "Ｓｏｎｙの監査"),
+    ("Işık", "IŞIK"),
+  )
+  with_server(() => {
+    _ = (add_entry(add_job(add_client(name), "Audit", 12_000, 15, "up"), 50), bolt_launch())
+    request = `{"entries":[{"id":1,"notes":"NOTES"}],"project_id":2}`.replace("NOTES", notes)
+    reply = consultant().post("/moves", request)
+    expect reply.status() == 422 and reply.text_at("code") == "names_other_client"
+  })
+}
+
 test "a misfiled entry's notes are shown to neither client, and staff still have them" {
   with_server(() => {
     (audit, launch) = (acme_audit(), bolt_launch())
