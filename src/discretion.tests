@@ -1,4 +1,5 @@
 import keys
+import unicode
 import server/scenarios
 import ./helpers {
   acme_audit, add_client, add_contact, add_entry, add_job, bolt_launch, consultant, fake_keys,
@@ -34,6 +35,81 @@ test "characters that can't be seen don't hide a name, and aren't one" {
   expect mentions("From Holdings", "\u{feff}Hold\u{ad}ings\u{200e}")
   expect mentions("From\u{200b}Acme\u{2122}", "Acme")
   expect not mentions("Call", "\u{200b}")
+}
+
+table Word | text: Str {
+  acme     | "Acme"
+  o        | "O"
+  three_m  | "3M"
+  muller   | "Müller"
+  isik     | "Işık"
+  ipek     | "İpek"
+  weiss    | "Weiß"
+  odos     | "Οδός"
+  mir      | "Мир"
+  toshiba  | "東芝"
+  gas      | "ガス"
+  samsung  | "삼성"
+}
+
+// What may come between two words, or at either end of a name.
+table Joint  | text: Str {
+  space      | " "
+  no_break   | "\u{a0}"
+  comma      | ", "
+  stop       | "."
+  hyphen     | "-"
+  dash       | " \u{2013} "
+  apostrophe | "'"
+  curly      | "\u{2019}"
+  acute      | "\u{b4}"
+  ampersand  | " & "
+  dot        | "・"
+  trademark  | "™"
+}
+
+type Typing = as_it_is | capitals | small | accents_apart | no_accents | full_width
+
+fn Typing.of(self, word: Str) -> Text {
+  match self {
+    :as_it_is => word
+    :capitals => unicode.upper(word)
+    :small => unicode.lower(word)
+    :accents_apart => unicode.nfd(word)
+    :no_accents =>
+      retyped(unicode.nfd(word), c => if c is '\u{300}'..='\u{36f}' { none } else { c })
+    :full_width =>
+      retyped(word, c => if c is '0'..='z' { Char.of(u32(Int(c) + 0xfee0)) } else { c })
+  }
+}
+
+fn retyped(text: Str, change: fn(Char) -> Char?) -> Text {
+  text.char_list().filter_map(change).map(c => "{c}").join("")
+}
+
+// A word of a name, as it's stored and as it's typed in notes.
+data Spelling { word: Word, stored_joint: Joint, typed_joint: Joint?, typing: Typing }
+
+test "a name is found however its words are typed and joined" (
+  first: Spelling,
+  rest: List<Spelling>,
+) {
+  words = [first] + rest.first_items(3) + [Spelling { ..first, word: :acme }]
+  name = words.map(each => "{each.word.text}{each.stored_joint.text}").join("")
+  typed = words.map(each => "{each.typing.of(each.word.text)}{each.typed_joint?.text else ""}")
+  expect mentions("From {typed.join("")} (call)", name)
+  expect mentions("今日は{typed.join("")}の監査", name)
+  expect not mentions("From {typed[1..].join("")} (call)", name)
+  expect not mentions("From {typed[0]}x{typed[1..].join("")} (call)", name)
+}
+
+test "a name in a script without spaces is found beside anything" (before: Char, after: Char) {
+  expect mentions("{before}東芝{after}", "東芝") and mentions("Q1東芝HQ", "東芝")
+}
+
+test "a name that's mostly signs is found by them" {
+  name = each("A+", "C++", "!!!", "🚀")
+  expect mentions("From {name}, today", name) and not mentions("A call on plan C!", name)
 }
 
 test "separate words aren't joined to make a name" {
