@@ -47,21 +47,40 @@ fn refuse_names(drafts: [Draft], clients: [Named]) {
   }
 }
 
-fn folded(text: Str) -> List<Char> { unicode.name_key(text).char_list() }
+// Letters and digits lose their case, accents and width. Signs stay as they are, or the ™ after a
+// name would become two more of its letters.
+fn folded(text: Str) -> List<Char> {
+  var plain = ""
+  for c in text.chars {
+    if Int(c) < 0x80 or is_sign(c) {
+      plain.push_char(c)
+    } else {
+      for part in unicode.nfkd("{c}").chars {
+        if not is_accent(part) { plain.push_char(part) }
+      }
+    }
+  }
 
-fn folded_name(name: Str) -> List<Char> {
-  folded(name).filter(c => not unicode.is_default_ignorable(c))
+  // Turkish has a dotless ı, whose capital is I.
+  unicode.name_key(plain).char_list().map(c => if c == 'ı' { 'i' } else { c })
 }
 
-// Characters that can't be seen are ignored. Where the name has a space, the text may have any kind
-// of spacing, or none. A name doesn't count as part of a longer word.
+// A name's signs only divide its words, unless it would be next to nothing without them, as A+ is.
+fn folded_name(name: Str) -> List<Char> {
+  chars = folded(name).filter(c => not unicode.is_default_ignorable(c))
+  if chars.count(c => not is_sign(c)) < 2 { return chars }
+  chars.map(c => if is_sign(c) { ' ' } else { c })
+}
+
+// Signs in the text are passed over, but spaces only between the name's words. A name doesn't count
+// as part of a longer word.
 fn has_name(text: [Char], name: [Char]) -> Bool {
   first = name.first_where(c => not c.is_space()) else return false
   for start, c in text {
     if c == first
-        and not is_word_char(text.get(start - 1))
+        and not is_inside_word(text, start)
         and end_of_name(text, start, name) is some(end)
-        and not is_word_char(text.get(end)) {
+        and not is_inside_word(text, end) {
       return true
     }
   }
@@ -75,7 +94,9 @@ fn end_of_name(text: [Char], start: Int, name: [Char]) -> Int? {
   for wanted in name {
     if not wanted.is_space() {
       while text.get(at) is some(c)
-          and (unicode.is_default_ignorable(c) or (is_between_words and c.is_space())) {
+          and c != wanted
+          and is_sign(c)
+          and (is_between_words or not c.is_space()) {
         at += 1
       }
 
@@ -89,5 +110,22 @@ fn end_of_name(text: [Char], start: Int, name: [Char]) -> Int? {
   at
 }
 
+// Spaces, punctuation, symbols and characters that can't be seen.
+fn is_sign(c: Char) -> Bool {
+  match unicode.category(c) {
+    :uppercase_letter | :lowercase_letter | :titlecase_letter | :decimal_number => false
+    :other_letter | :nonspacing_mark | :spacing_mark => unicode.is_default_ignorable(c)
+    :modifier_letter => c < '\u{3000}'  // such as the apostrophe ʼ, but not Japanese ー
+    else => true
+  }
+}
+
+// Those of Latin, Greek and Cyrillic. In other scripts, a mark may be a vowel.
+fn is_accent(c: Char) -> Bool { c is '\u{300}'..='\u{36f}' }
+
 // Only ASCII counts, so that a name is still found in a script that has no spaces.
+fn is_inside_word(text: [Char], at: Int) -> Bool {
+  is_word_char(text.get(at - 1)) and is_word_char(text.get(at))
+}
+
 fn is_word_char(c: Char?) -> Bool { c is some('a'..='z' | '0'..='9') }

@@ -62,6 +62,7 @@ table Joint  | text: Str {
   dash       | " \u{2013} "
   apostrophe | "'"
   curly      | "\u{2019}"
+  modifier   | "\u{2bc}"
   acute      | "\u{b4}"
   ampersand  | " & "
   dot        | "・"
@@ -101,6 +102,12 @@ test "a name is found however its words are typed and joined" (
   expect mentions("今日は{typed.join("")}の監査", name)
   expect not mentions("From {typed[1..].join("")} (call)", name)
   expect not mentions("From {typed[0]}x{typed[1..].join("")} (call)", name)
+}
+
+test "any name that can be seen is found as it's stored" (name: Text) {
+  is_visible =
+    name.char_list().any(c => unicode.is_letter(c) and not unicode.is_default_ignorable(c))
+  expect not is_visible or mentions("From {name} (call)", name)
 }
 
 test "a name in a script without spaces is found beside anything" (before: Char, after: Char) {
