@@ -1,6 +1,9 @@
 # Notes
 
 ## Open questions
+- **How far should the service go to stop staff from naming the other side?** Only notes that are written during or after a refiling, on its entries, are checked. A client still reads whatever else staff call their own projects and categories, or wrote on their entries. So work that's moved from Acme to Bolt's project "Acme rollout" shows that name on Bolt's correction, for good. Refusing that would block a subcontractor's moves until the project was renamed.
+- **Should clients have a list of other names?** New notes can still say "Dune" for Dune Holdings, "Acme Corp" for AcmeCorp, or a name that a client used to have. They can also repeat the old notes. Guessing at short forms would refuse many harmless notes.
+- **Is it acceptable that a very large merge holds others up?** A merge takes about half a second for each 1,000 entries, and other changes wait for it. Once 13 are waiting they've taken the database's connections, so statements and changes to accounts wait too. A queue that holds no connection would cure that.
 - **Whose are the notes on a misfiled entry?** They may describe either client's work. So once an entry crosses to another client, neither client sees them. Staff still do, and can write new ones.
 - **What does "combines" cover?** Both readings are built: folding one project into another, and joining one day's entries into one.
 - **Should a split keep the billed time as well as the time worked?** It doesn't. Each part is rounded by itself, so 30 minutes in three parts, rounded up to 15, bill as 45.
@@ -30,7 +33,7 @@
 - With `nearest`, a tie rounds up. With `nearest` or `down`, a short entry can bill nothing. Half a cent rounds up, on each entry.
 - Invoices are numbered from 1 across all clients, with no gaps. Invoices and corrections are dated by the database's clock as they're saved, so their dates are in the order of issue.
 - Names of clients are unique, as are those of a client's projects. Those of a project's categories are unique whatever their case.
-- Changes to the books take turns, so recording time waits while a large merge runs.
+- Changes to the books take turns, so recording time waits while a large merge runs. After 30 seconds it gets 503, and nothing is saved.
 - Ending or replacing a token waits for any change that it's saving. One that's still waiting its turn gets 401.
 - `ADMIN_TOKEN` always signs in the consultant, until the setting is changed.
 - An entry has 1 to 100,000 minutes, on a day in the years 1900 to 9999. A rate is 0 to 100,000,000 cents an hour, and an increment 1 to 1,440 minutes. A name has up to 200 characters, and notes 4,000. A split has up to 1,000 parts, and a request up to 1 MiB.
