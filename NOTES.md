@@ -1,39 +1,47 @@
 # Notes
 
 ## Open questions
-- **How far should the service go to stop staff from naming the other side?** Only notes that are written during or after a refiling, on its entries, are checked. A client still reads whatever else staff call their own projects and categories, or wrote on their entries. So work that's moved from Acme to Bolt's project "Acme rollout" shows that name on Bolt's correction, for good. Refusing that would block a subcontractor's moves until the project was renamed.
-- **Should clients have a list of other names?** New notes can still say "Dune" for Dune Holdings, "Acme Corp" for AcmeCorp, or a name that a client used to have. They can also repeat the old notes. Guessing at short forms would refuse many harmless notes.
-- **Is it acceptable that a very large merge holds others up?** A merge takes about half a second for each 1,000 entries, and other changes wait for it. Once 13 are waiting they've taken the database's connections, so statements and changes to accounts wait too. A queue that holds no connection would cure that.
-- **Whose are the notes on a misfiled entry?** They may describe either client's work. So once an entry crosses to another client, neither client sees them. Staff still do, and can write new ones.
-- **What does "combines" cover?** Both readings are built: folding one project into another, and joining one day's entries into one.
-- **Should a split keep the billed time as well as the time worked?** It doesn't. Each part is rounded by itself, so 30 minutes in three parts, rounded up to 15, bill as 45.
-- **Which rate applies to old work that's moved?** The destination's rate on the day of the move. Rates have no history.
+None.
 
 ## Rules that must always hold
-1. Moving, splitting, combining or folding never adds or loses a minute that I worked.
+1. Moving, splitting, combining, folding or repricing never adds or loses a minute that I worked.
 2. An invoice that has gone out never changes.
 3. A credit gives back exactly what I was charged, and always comes with a charge for the same minutes where they now belong.
-4. Nobody pays twice for the same work, and no invoiced work is left unbilled by a move.
-5. Moved work costs what its new project's rates and rounding say.
+4. Nobody pays twice for the same work, and no invoiced work is left unbilled by a move or a change of rate.
+5. Moved work costs what its new project's rounding, and its rate for the day that I worked, say.
 6. A client sees only their own entries, invoices and corrections, and never the name or notes of the client on the other side of a move.
 7. Only the consultant and her bookkeeper change the books, and nothing is saved with a token once I've ended or replaced it.
+8. All open and billed work has its category's rate for the day it was worked, in whatever order I entered the rates and the work. The one exception is an entry from before rates had dates, and what it's split or combined into in place. That keeps its rate until a change or removal covers its day.
+9. A preview changes nothing, and its figures are those of the same request made for real on the same books.
 
 ## Other rules
 - One server holds one consultant's books, in one currency, with no tax and no record of payments.
-- A change of rate or rounding applies to work that's recorded or moved afterward. Entries that exist keep their price.
+- A category's first rate has no start, and can be replaced but not removed. Each other rate holds from its day until the next one starts.
+- A change or removal covers the days from its own start until the next rate's, and no others. It reprices the open and billed entries there whose rate differs, even if the rate that's sent is the one that was already set.
+- A repriced entry keeps its day, minutes, notes, increment and rounding.
+- A merged project's rates can be listed, but not changed or removed.
+- Rounding has no dates. A change to it applies to work that's recorded or moved afterward, and entries that exist keep their price.
+- In books from before rates had dates, each category's rate became its first, and nothing was repriced.
+- A preview waits its turn like a change, and reserves nothing. If the books change before the real request, its figures may too.
 - A part of a split that stays in its category keeps the entry's old rate and rounding. So does a combination, if all of its entries were in that category on the same terms.
+- Each part of a split is rounded by itself, so the billed time may change: 30 minutes in three parts, rounded up to 15, bill as 45.
+- Combining covers both folding one project into another, and joining one day's entries into one.
 - An entry can't be moved to the category that it's in.
 - An entry's day, minutes and price are never edited. An open entry can be withdrawn and recorded again. A billed one can only be refiled.
 - A correction is issued at once, and stands by itself. Neither it nor its work appears on a later invoice.
 - Moving billed work within one client, or at the same price, still makes a pair of corrections.
 - Replaced and withdrawn entries are kept, and only staff see them. A client's invoices and corrections still list that work.
-- The other side, for the check on new notes, is every other client in the same request, or in a refiling that led to one of its entries.
+- Once an entry crosses to another client, neither client sees its old notes, since they may describe either's work. Staff still do, and can write new ones.
+- The other side, for the check on new notes, is every other client in the same request, or in a refiling that led to one of its entries. A change of rate moves nothing, so each repriced entry keeps just the other sides that it had.
+- Only notes that are written during or after a refiling, on its entries, are checked for names. A client's own project names, category names and earlier notes aren't. So work that's moved from Acme to Bolt's project "Acme rollout" shows that name on Bolt's correction, for good.
+- There's no list of a client's short or former names. New notes can say "Dune" for Dune Holdings, or repeat the old notes.
 - Invoices and corrections have no notes, since they could never be taken back.
 - A merge is all or nothing. The merged project takes no more work, and that can't be undone. Its categories aren't copied, and only those with work need a place.
 - With `nearest`, a tie rounds up. With `nearest` or `down`, a short entry can bill nothing. Half a cent rounds up, on each entry.
 - Invoices are numbered from 1 across all clients, with no gaps. Invoices and corrections are dated by the database's clock as they're saved, so their dates are in the order of issue.
 - Names of clients are unique, as are those of a client's projects. Those of a project's categories are unique whatever their case.
 - Changes to the books take turns, so recording time waits while a large merge runs. After 30 seconds it gets 503, and nothing is saved.
+- A very large refiling may hold everyone up. It takes about half a second for each 1,000 entries, and once 13 changes are waiting for it, statements and changes to accounts wait too.
 - Ending or replacing a token waits for any change that it's saving. One that's still waiting its turn gets 401.
 - `ADMIN_TOKEN` always signs in the consultant, until the setting is changed.
-- An entry has 1 to 100,000 minutes, on a day in the years 1900 to 9999. A rate is 0 to 100,000,000 cents an hour, and an increment 1 to 1,440 minutes. A name has up to 200 characters, and notes 4,000. A split has up to 1,000 parts, and a request up to 1 MiB.
+- An entry has 1 to 100,000 minutes, on a day in the years 1900 to 9999. A rate is 0 to 100,000,000 cents an hour and starts in those years, and an increment is 1 to 1,440 minutes. A name has up to 200 characters, and notes 4,000. A split has up to 1,000 parts, and a request up to 1 MiB.
