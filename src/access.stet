@@ -104,6 +104,9 @@ pub Categories is row_ids.Table {
   fn column() -> row_ids.Column { Categories.whole().ids_in("id") }
 }
 
+pub type Rates {}
+Rates is tables.Shared { name = "rate" }
+
 pub type Entries {}
 pub type EntryId = Id<Entries>
 Entries is tables.Shared { name = "entry" }
@@ -187,6 +190,7 @@ pub Editor is verbs.Caller<Bearer> {
 pub fn clients(_: Editor) -> Writable<Clients, Everyone> { Clients.rows() }
 pub fn projects(_: Editor) -> Writable<Projects, Everyone> { Projects.rows() }
 pub fn categories(_: Editor) -> Writable<Categories, Everyone> { Categories.rows() }
+pub fn rates(_: Editor) -> Writable<Rates, Everyone> { Rates.rows() }
 pub fn entries(_: Editor) -> Writable<Entries, Everyone> { Entries.rows() }
 pub fn invoices(_: Editor) -> Writable<Invoices, Everyone> { Invoices.rows() }
 pub fn lines(_: Editor) -> Writable<Lines, Everyone> { Lines.rows() }

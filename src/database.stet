@@ -271,5 +271,18 @@ pub Migrations is db.Schema {
         """,
     ),
     db_rules.drop("entry_agrees_with_ledger"),
+
+    // A category's own `rate_cents` is now its first rate, and these are its others. An older build
+    // would price every day's work on the first, so it mustn't start.
+    db.step(
+      "create_rate",
+      """
+        create table rate (
+          category_id bigint not null references category,
+          starts_on date not null,
+          rate_cents bigint not null,
+          primary key (category_id, starts_on))
+        """,
+    ).block_rollback(),
   ]
 }

@@ -98,7 +98,7 @@ data NewEntry is Json {
 }
 
 fn create(editor: Editor, edit tx: Tx, new: NewEntry) -> Created<EntryView> {
-  place = places.destination(editor, edit tx, new.project_id).place(new.category_id)
+  place = places.destination(editor, edit tx, new.project_id).place(new.category_id, new.worked_on)
   terms = place.terms
   price = pricing.price_of(new.minutes, terms)
   id = row.required(tx.execute_one<EntryId>("""

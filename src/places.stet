@@ -1,14 +1,19 @@
 // Finds the category that work is to be filed in.
 import error
+import time { Date }
 import unicode
 import server/db { Tx }
 import ./access { CategoryId, Editor, ProjectId }
 import ./books { Place }
+import ./pricing { Terms }
+import ./schedules { Rate, Schedule }
 
-// A project that can take work, with its categories on today's terms. The maps index `places`.
+// A project that can take work. `places` has its categories at their first rates, and `schedule`
+// has their other rates. The maps index `places`.
 pub type Destination {
   pub readonly project_id: ProjectId,
   pub readonly places: List<Place>,
+  pub readonly schedule: Schedule,
   by_id: Map<CategoryId, Place>,
   by_name: Map<Text, Place>,
 }
@@ -21,13 +26,14 @@ pub type Destination {
 
 fn name_of(place: Place) -> Text { unicode.name_key(place.category_name) }
 
-fn Destination.new(project_id: ProjectId, places: [Place]) -> Destination {
+fn Destination.new(project_id: ProjectId, places: [Place], rates: [Rate]) -> Destination {
   require places.all(place => place.project_id == project_id)
   claim result.project_id == project_id and result.places == places
 
   Destination {
     project_id,
     places,
+    schedule: Schedule(rates),
     by_id: Map.of(places, place => (place.category_id, copy place)),
     by_name: Map.of(places, place => (name_of(place), copy place)),
   }
@@ -56,10 +62,14 @@ pub fn destination(editor: Editor, edit tx: Tx, project_id: ProjectId) -> Destin
       join {access.categories(editor)} on category.project_id = project.id
     where project.id = {project_id}
     """)
-  Destination(project_id, places)
+  rates = tx.all<Rate>("""
+    select * from {access.rates(editor)}
+    where category_id in (select id from {access.categories(editor)} where project_id = {project_id})
+    """)
+  Destination(project_id, places, rates)
 }
 
-pub fn Destination.place(self, category_id: CategoryId) -> Place {
+fn Destination.listed(self, category_id: CategoryId) -> Place {
   claim succeeds == any place in @places { place.category_id == category_id }
   claim if succeeds { @places.has(result) and result.category_id == category_id }
 
@@ -68,6 +78,18 @@ pub fn Destination.place(self, category_id: CategoryId) -> Place {
     "project {@project_id.value} has no category {category_id.value}",
     code: "unknown_category",
   )
+}
+
+pub fn Destination.check_category(self, category_id: CategoryId) { _ = @listed(category_id) }
+
+// Returns the category with its rate for that day.
+pub fn Destination.place(self, category_id: CategoryId, day: Date) -> Place {
+  @dated(@listed(category_id), day)
+}
+
+fn Destination.dated(self, listed: Place, day: Date) -> Place {
+  rate_cents = @schedule.rate_on(listed.category_id, day) else listed.terms.rate_cents
+  Place { ..listed, terms: Terms { ..listed.terms, rate_cents } }
 }
 
 // Work in `source` may go to the category that was chosen, or if none was, to one of the same name.
@@ -81,15 +103,16 @@ pub spec fn fits(place: Place, source: Place, chosen: CategoryId?) -> Bool {
 
 // Maps the category that work is in now to one of the destination's. Nothing is guessed, since the
 // category sets the rate.
-pub fn Destination.place_for(self, source: Place, chosen: CategoryId?) -> Place {
+pub fn Destination.place_for(self, source: Place, chosen: CategoryId?, day: Date) -> Place {
   claim succeeds == any place in @places { fits(place, source, chosen) }
   claim if succeeds { @places.has(result) and fits(result, source, chosen) }
   claim if succeeds { result.project_id == @project_id }
 
-  if chosen is some(id) { return @place(id) }
-  @by_name.get(name_of(source)) else fail error.new(
+  if chosen is some(id) { return @place(id, day) }
+  namesake = @by_name.get(name_of(source)) else fail error.new(
     422,
     "choose a category of project {@project_id.value} for category {source.category_id.value}",
     code: "unmapped_category",
   )
+  @dated(namesake, day)
 }

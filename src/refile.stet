@@ -49,7 +49,7 @@ fn move_entries(editor: Editor, edit tx: Tx, request: Move) -> Created<Refiling>
   var steps = List<Step>()
   for at, moved in request.entries {
     work = olds[at].work
-    place = destination.place_for(work.place, moved.category_id)
+    place = destination.place_for(work.place, moved.category_id, work.worked_on)
     part = Part { place, minutes: work.minutes, notes: moved.notes }
     steps.push(Step { olds: [olds[at]], parts: [part] })
   }
@@ -87,7 +87,7 @@ fn split_entry(editor: Editor, edit tx: Tx, request: Split) -> Created<Refiling>
   }
 
   olds = sources.current_entries(editor, edit tx, [request.entry_id])
-  source = olds[0].work.place
+  (source, day) = (olds[0].work.place, olds[0].work.worked_on)
   var destinations = Map<ProjectId, Destination>(), parts = List<Part>()
   for at, part in request.parts {
     invariant parts.size == at
@@ -102,7 +102,7 @@ fn split_entry(editor: Editor, edit tx: Tx, request: Split) -> Created<Refiling>
       places.destination(editor, edit tx, project_id)
     })
 
-    place = destination.place_for(source, part.category_id)
+    place = destination.place_for(source, part.category_id, day)
     parts.push(Part { place, minutes: part.minutes, notes: part.notes })
   }
 
@@ -133,7 +133,8 @@ fn combine_entries(editor: Editor, edit tx: Tx, request: Combination) -> Created
 
   olds = sources.current_entries(editor, edit tx, request.entry_ids)
   destination = places.destination(editor, edit tx, request.project_id)
-  mapped = olds.map(entry => destination.place_for(entry.work.place, request.category_id))
+  day = olds[0].work.worked_on  // Saving refuses entries of several days.
+  mapped = olds.map(entry => destination.place_for(entry.work.place, request.category_id, day))
   if mapped.any(place => place != mapped[0]) {
     fail error.new(422, "choose one category for the entries", code: "unmapped_category")
   }
@@ -168,9 +169,11 @@ fn chosen_categories(
 
   var chosen = Map<CategoryId, CategoryId>()
   for mapping in mappings {
-    source_id = source.place(mapping.from_id).category_id
-    error.check(not chosen.has(source_id), "a category is mapped twice", code: "repeated_category")
-    chosen[source_id] = destination.place(mapping.to_id).category_id
+    Mapping { from_id, to_id } = mapping
+    source.check_category(from_id)
+    error.check(not chosen.has(from_id), "a category is mapped twice", code: "repeated_category")
+    destination.check_category(to_id)
+    chosen[from_id] = to_id
   }
 
   chosen
@@ -198,7 +201,7 @@ fn merge_projects(editor: Editor, edit tx: Tx, request: Merge) -> Created<Refili
   chosen = chosen_categories(request.category_map, source, destination)
   steps = sources.project_entries(editor, edit tx, project_id).map(entry => {
     work = entry.work
-    place = destination.place_for(work.place, chosen.get(work.place.category_id))
+    place = destination.place_for(work.place, chosen.get(work.place.category_id), work.worked_on)
     Step { olds: [entry], parts: [Part { place, minutes: work.minutes, notes: none }] }
   })
 

@@ -11,7 +11,7 @@ pub data Charged is Row { invoice_id: InvoiceId?, item: Item }
 // An entry that's to be replaced. `charged` is none if it's open.
 pub data Old { id: EntryId, work: Work, charged: Charged?, involved: List<ClientId> = [] }
 
-// A new entry that's asked for. Its place has today's terms.
+// A new entry that's asked for. Its place has today's rounding, and the rate for the work's day.
 pub data Part { place: Place, minutes: Minutes, notes: Text? }
 
 // Entries to replace, and the parts that take their place.
