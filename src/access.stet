@@ -247,6 +247,10 @@ pub fn Viewer.categories(self) -> Rows<Categories> {
   Categories.rows().read_only().where("project_id in (select id from {@projects()})")
 }
 
+pub fn Viewer.rates(self) -> Rows<Rates> {
+  Rates.rows().read_only().where("category_id in (select id from {@categories()})")
+}
+
 // A client isn't shown history. The notes of an entry that was moved away may be another client's.
 pub fn Viewer.entries(self) -> Rows<Entries> {
   rows = @own(Entries.rows().read_only())

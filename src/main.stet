@@ -17,6 +17,7 @@ import ./entries
 import ./invoices
 import ./privacy
 import ./projects
+import ./rates
 import ./refile
 import ./refilings
 import ./statements
@@ -28,6 +29,7 @@ fn add_routes(edit router: access.Router) {
   accounts.add_routes(edit router)
   clients.add_routes(edit router)
   projects.add_routes(edit router)
+  rates.add_routes(edit router)
   entries.add_routes(edit router)
   corrections.add_routes(edit router)
   statements.add_routes(edit router)

@@ -8,7 +8,7 @@ import server/db { Page, Tx }
 import server/http { Created }
 import server/row
 import server/verbs { Verbs }
-import ./access { CategoryId, ClientId, Editor, ProjectId, Staff }
+import ./access { CategoryId, ClientId, Editor, ProjectId, Staff, Viewer }
 import ./fields { Name, Paging }
 import ./pricing { HourlyRate, Increment, Rounding }
 
@@ -85,6 +85,18 @@ fn change(editor: Editor, edit tx: Tx, id: ProjectId, changes: ProjectChanges) -
 data Category is Json, Row { id: CategoryId, project_id: ProjectId, name: Text, rate_cents: Int }
 data NewCategory is Json { name: Name, rate_cents: HourlyRate }
 
+// Each category has today's rate, by UTC, in place of its first.
+fn categories_today(viewer: Viewer) -> sql.Rows<Category> {
+  """
+    select id, project_id, name, coalesce((
+      select rate.rate_cents from {viewer.rates()}
+      where rate.category_id = category.id
+        and rate.starts_on <= (select (clock_timestamp() at time zone 'UTC')::date)
+      order by rate.starts_on desc limit 1), category.rate_cents) as rate_cents
+    from {viewer.categories()}
+    """
+}
+
 fn create_category(
   editor: Editor,
   edit tx: Tx,
@@ -100,7 +112,7 @@ fn create_category(
 
 fn list_categories(staff: Staff, edit tx: Tx, id: ProjectId, paging: Paging) -> Page<Category> {
   project = error.found(tx.find<Project>(access.as_viewer(staff).projects(), id))
-  rows = access.as_viewer(staff).categories().where("project_id = {project.id}")
+  rows = categories_today(access.as_viewer(staff)).where("project_id = {project.id}")
   tx.page<Category>(rows, "id", paging.page())
 }
 
@@ -113,11 +125,12 @@ fn change_category(
   changes: CategoryChanges,
 ) -> Category {
   name_key = changes.name.map(name => unicode.name_key(name))
-  error.found(tx.execute_one<Category>("""
+  tx.execute("""
     update {access.categories(editor)}
     set name = coalesce({changes.name}, name),
       name_key = coalesce({name_key}, name_key),
       rate_cents = coalesce({changes.rate_cents}, rate_cents)
-    where id = {id} returning *
-    """))
+    where id = {id}
+    """)
+  error.found(tx.find<Category>(categories_today(editor.viewer()), id))
 }

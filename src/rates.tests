@@ -80,3 +80,48 @@ test "billed work that's moved after rates have risen, and moved back, costs wha
     expect back.int_at("credited_cents") == -7200 and back.int_at("charged_cents") == 12_000
   })
 }
+
+test "a category's rates are listed from the earliest, a page at a time" {
+  with_server(() => {
+    (staff, audit) = (consultant(), acme_audit())
+    _ = (set_rate(audit, 18_000, "2099-01-01"), set_rate(audit, 15_000, "2026-07-01"))
+    path = "/categories/{audit.advice}/rates"
+    rates = [
+      `{"rate_cents":12000}`,
+      `{"rate_cents":15000,"starts_on":"2026-07-01"}`,
+      `{"rate_cents":18000,"starts_on":"2099-01-01"}`,
+    ]
+    expect staff.get(path).json_at("items") == "[{rates.join(",")}]"
+
+    var page = staff.get("{path}?limit=1")
+    for at, rate in rates {
+      if at > 0 {
+        page = staff.get("{path}?limit=1&after={page.text_at("next")}")
+      }
+
+      expect page.json_at("items") == "[{rate}]"
+    }
+
+    expect not page.contains(`"next":"`)
+    expect staff.get("/categories/{audit.travel}/rates").json_at("items") == `[{"rate_cents":6000}]`
+    expect staff.get("/categories/9/rates").status() == 404
+  })
+}
+
+test "a category shows today's rate, which changes at midnight UTC" {
+  with_server(() => {
+    (staff, audit) = (consultant(), acme_audit())
+    path = "/projects/{audit.project}/categories"
+    _ = (set_rate(audit, 18_000, "2027-03-02"), set_rate(audit, 15_000, "2026-07-01"))
+
+    // A scene begins on 2027-03-01, just after 09:00.
+    scenarios.move_clock(14h + 55m)
+    expect staff.get(path).int_at("items.0.rate_cents") == 15_000
+    expect staff.get(path).int_at("items.1.rate_cents") == 6000
+    scenarios.move_clock(5m)
+    expect staff.get(path).int_at("items.0.rate_cents") == 18_000
+    expect staff.patch("/categories/{audit.advice}", `{"name":"Counsel"}`).body
+      == `{"id":1,"project_id":1,"name":"Counsel","rate_cents":18000}`
+    expect staff.patch("/categories/9", `{"name":"Counsel"}`).status() == 404
+  })
+}
