@@ -3,8 +3,8 @@ import tasks
 import server/scenarios
 import ./helpers {
   Job, acme_audit, add_bookkeeper, add_client, add_entry, bolt_launch, combination_json, consultant,
-  created_id, entry_json, fake_keys, halves_json, keep_the_turn, merge_json, move_json, with_server,
-  with_token,
+  created_id, entry_json, fake_keys, halves_json, keep_the_turn, merge_json, move_json, rate_json,
+  with_server, with_token,
 }
 
 with scenarios
@@ -73,7 +73,8 @@ fn every_write() -> List<(Text, Text, Text)> {
     ("POST", "/projects", `{"client_id":1,"name":"Tax"}`),
     ("PATCH", "/projects/1", `{"name":"Tax"}`),
     ("POST", "/projects/1/categories", `{"name":"Filing","rate_cents":1}`),
-    ("PATCH", "/categories/1", `{"rate_cents":1}`),
+    ("PATCH", "/categories/1", `{"name":"Counsel"}`),
+    ("POST", "/rate-changes", rate_json(audit, 1, "2027-01-01")),
     ("POST", "/entries", entry_json(audit, 5)),
     ("PATCH", "/entries/1", `{"notes":"Call"}`),
     ("DELETE", "/entries/1", "\{}"),

@@ -2,7 +2,7 @@ import keys
 import server/scenarios
 import ./helpers {
   acme_audit, add_contact, add_entry, bolt_launch, consultant, fake_keys, issue_invoice, move_entry,
-  with_server,
+  set_rate, with_server,
 }
 
 with scenarios
@@ -35,17 +35,17 @@ test "moving work back credits the correction, and staff can follow each step" {
     id = add_entry(audit, 50)
     _ = issue_invoice(audit.client)
     between = move_entry(id, launch.project)
-    _ = staff.patch("/categories/{launch.advice}", `{"rate_cents":1}`)
+    _ = set_rate(launch, 1, "2027-02-02")
     back = move_entry(between, audit.project)
 
-    pair = staff.get("/corrections?refiling_id=2")
+    pair = staff.get("/corrections?refiling_id=3")
     expect pair.int_at("items.size") == 2 and not pair.contains("corrects_invoice_id")
     expect pair.int_at("items.0.amount_cents") == 12_000
     expect pair.int_at("items.1.amount_cents") == -7200
-    expect staff.get("/entries?refiling_id=2").int_at("items.0.id") == back
+    expect staff.get("/entries?refiling_id=3").int_at("items.0.id") == back
     expect staff.get("/refilings?entry_id={id}").int_at("items.size") == 1
     expect staff.get("/refilings?entry_id={between}").int_at("items.size") == 2
-    expect staff.get("/refilings/2").json_at("replacements.0.old_entry_ids") == "[{between}]"
+    expect staff.get("/refilings/3").json_at("replacements.0.old_entry_ids") == "[{between}]"
 
     ann = add_contact("ann", audit.client)
     for path in [

@@ -1,19 +1,19 @@
 import keys
 import server/scenarios
 import ./helpers {
-  Job, acme_audit, add_contact, add_entry, bolt_launch, consultant, entry_json, fake_keys,
+  Job, acme_audit, add_contact, add_entry, bolt_launch, consultant, entry_json, fake_keys, set_rate,
   with_server,
 }
 
 with scenarios
 with Keys, keys.KeyChecks = fake_keys()
 
-test "an entry is priced on the terms of the day that it's recorded" {
+test "an entry is priced on the rate of the day that it was worked" {
   with_server(() => {
     (staff, audit) = (consultant(), acme_audit())
     earlier = add_entry(audit, 50)
-    expect staff.patch("/categories/{audit.advice}", `{"rate_cents":15000}`).status() == 200
-    later = add_entry(audit, 50)
+    _ = set_rate(audit, 15_000, "2027-02-02")
+    later = add_entry(audit, 50, day: "2027-02-02")
     expect staff.get("/entries/{earlier}").int_at("billed_minutes") == 60
     expect staff.get("/entries/{earlier}").int_at("amount_cents") == 12_000
     expect staff.get("/entries/{later}").int_at("amount_cents") == 15_000

@@ -98,6 +98,19 @@ pub fn add_job(client: Int, name: Str, rate_cents: Int, increment: Int, rounding
   Job { client, project, advice, travel: add_category(project, "Travel", rate_cents / 2) }
 }
 
+// Asks for a rate for the job's advice. With no day, that's its first rate.
+pub fn rate_json(job: Job, rate_cents: Int, day: Str? = none) -> Text {
+  change = json.object().put("category_id", job.advice).put("rate_cents", rate_cents)
+  if day is some(start) { change.put("starts_on", start).finish() } else { change.finish() }
+}
+
+// Returns the refiling.
+pub fn set_rate(job: Job, rate_cents: Int, day: Str? = none) -> Reply {
+  changed = consultant().post("/rate-changes", rate_json(job, rate_cents, day))
+  expect changed.status() == 201
+  changed
+}
+
 // Acme pays 120.00 an hour, rounded up to 15 minutes.
 pub fn acme_audit() -> Job { add_job(add_client("Acme"), "Audit", 12_000, 15, "up") }
 

@@ -2,7 +2,7 @@ import keys
 import tasks
 import server/scenarios
 import ./helpers {
-  acme_audit, add_contact, add_entry, bolt_launch, consultant, fake_keys, issue_invoice,
+  acme_audit, add_contact, add_entry, bolt_launch, consultant, fake_keys, issue_invoice, set_rate,
   with_server,
 }
 
@@ -39,12 +39,13 @@ test "an invoice stays the same when names, rates and notes change" {
     for (target, changes) in [
       ("/clients/{audit.client}", `{"name":"Apex"}`),
       ("/projects/{audit.project}", `{"name":"Review","rounding":"down"}`),
-      ("/categories/{audit.advice}", `{"name":"Help","rate_cents":1}`),
+      ("/categories/{audit.advice}", `{"name":"Help"}`),
       ("/entries/{entry}", `{"notes":"Visit"}`),
     ] {
       expect staff.patch(target, changes).status() == 200
     }
 
+    expect set_rate(audit, 1).int_at("credited_cents") == -12_000
     expect staff.get(path).body == issued
   })
 }

@@ -29,12 +29,12 @@ fn add_routes(edit router: access.Router) {
   accounts.add_routes(edit router)
   clients.add_routes(edit router)
   projects.add_routes(edit router)
-  rates.add_routes(edit router)
   entries.add_routes(edit router)
   corrections.add_routes(edit router)
   statements.add_routes(edit router)
   router.with(bulk, group => {
     invoices.add_routes(edit group)
+    rates.add_routes(edit group)
     refile.add_routes(edit group)
     refilings.add_routes(edit group)
   })

@@ -60,13 +60,15 @@ fn Choice.place(self, source: Category, to: Project) -> Category? {
 type Pick = Int where 0 <= it < 12  // Chooses among the current entries.
 type Worked = Int where 1 <= it <= 200
 type Rate = Int where 0 <= it <= 30_000
+type Day = Int where 1 <= it <= 3    // of February 2027
+type Start = Int where 0 <= it <= 4  // A rate's day, or 0 for the first rate.
 type Increment = Int where 1 <= it <= 30
 
 type Action =
-  | record(Category, Worked)
+  | record(Category, Worked, Day)
   | withdraw(Pick)
   | invoice(Project)
-  | set_rate(Category, Rate)
+  | set_rate(Category, Rate, Start)
   | set_increment(Project, Increment)
   | move(Pick, Project, Choice)
   | move_two(Pick, Pick, Project, Choice, Choice)
@@ -79,6 +81,7 @@ type Actions = List<Action> where it.size <= 14
 data Filed {
   id: Int,
   category: Category,
+  day: Int,
   minutes: Int,
   rate: Int,
   increment: Int,
@@ -102,14 +105,16 @@ fn Filed.cents(self) -> Int {
   sixtieths / 60 + if sixtieths % 60 >= 30 { 1 } else { 0 }
 }
 
+fn date(day: Int) -> Text { "2027-02-0{day}" }
+
 // A credit's sign is -1, and a charge's is 1.
 data Correction { filed: Filed, sign: Int }
 
 data Model {
-  entries: List<Filed> = [],
+  entries: List<Filed> = [],  // By day, and then by id.
   last_id: Int = 0,
   worked: Int = 0,  // The minutes that were recorded and not withdrawn.
-  rates: List<Int> = Category.all.map(category => category.first_rate),
+  rates: Map<(Category, Int), Int> = Map.of(Category.all, each => ((each, 0), each.first_rate)),
   increments: List<Int> = Project.all.map(project => project.increment),
   merged: List<Project> = [],
   invoices: List<Text> = [],  // Each as it was first sent.
@@ -118,27 +123,43 @@ data Model {
 
 fn Model.pick(self, pick: Pick) -> Filed? { @entries.get(pick % max(@entries.size, 1)) }
 
-// The next entry, on today's terms.
-fn Model.next(edit self, category: Category, minutes: Int, notes: Str, is_billed: Bool) -> Filed {
+fn Model.rate_on(self, category: Category, day: Int) -> Int {
+  @rates.get((category, day)) else @rate_on(category, day - 1)
+}
+
+// The next entry, at its day's rate and with today's rounding.
+fn Model.next(
+  edit self,
+  category: Category,
+  day: Int,
+  minutes: Int,
+  notes: Str,
+  is_billed: Bool,
+) -> Filed {
   @last_id += 1
-  (rate, increment) = (@rates[Int(category)], @increments[Int(category.project)])
-  Filed { id: @last_id, category, minutes, rate, increment, notes, is_billed }
+  (rate, increment) = (@rate_on(category, day), @increments[Int(category.project)])
+  Filed { id: @last_id, category, day, minutes, rate, increment, notes, is_billed }
+}
+
+fn Model.file(edit self, filed: Filed) {
+  @entries.push(filed)
+  @entries.sort_by(each => each.day)
+  if filed.is_billed { @corrections.push(Correction { filed, sign: 1 }) }
+}
+
+fn Model.retire(edit self, gone: Filed) {
+  @entries.retain(filed => filed.id != gone.id)
+  if gone.is_billed { @corrections.push(Correction { filed: gone, sign: -1 }) }
 }
 
 fn Model.replace(edit self, olds: [Filed], parts: [(Category, Int, Text)]) {
-  for gone in olds {
-    @entries.retain(filed => filed.id != gone.id)
-    if gone.is_billed { @corrections.push(Correction { filed: gone, sign: -1 }) }
-  }
-
-  Filed { rate, increment, is_billed, .. } = olds[0]
+  for gone in olds { @retire(gone) }
+  Filed { day, rate, increment, is_billed, .. } = olds[0]
   for (category, minutes, notes) in parts {
     stays =
       olds.all(gone => (gone.category, gone.rate, gone.increment) == (category, rate, increment))
-    today = @next(category, minutes, notes, is_billed)
-    filed = if stays { Filed { ..today, rate, increment } } else { today }
-    @entries.push(filed)
-    if is_billed { @corrections.push(Correction { filed, sign: 1 }) }
+    today = @next(category, day, minutes, notes, is_billed)
+    @file(if stays { Filed { ..today, rate, increment } } else { today })
   }
 }
 
@@ -151,6 +172,18 @@ fn Model.move_all(edit self, moves: [(Filed, Category?)]) {
   }
 }
 
+// Replaces every entry that isn't at its day's rate, whichever rate it was that changed.
+fn Model.reprice(edit self) {
+  for gone in copy @entries {
+    rate = @rate_on(gone.category, gone.day)
+    if rate != gone.rate {
+      @retire(gone)
+      @last_id += 1
+      @file(Filed { ..gone, id: @last_id, rate, invoice_id: none })
+    }
+  }
+}
+
 // Expects the server to accept a request exactly if the model allows it.
 fn is_done(path: Str, request: Str, is_allowed: Bool) -> Bool {
   status = consultant().post(path, request).status()
@@ -158,17 +191,17 @@ fn is_done(path: Str, request: Str, is_allowed: Bool) -> Bool {
   is_allowed
 }
 
-fn Model.record(edit self, category: Category, minutes: Int) {
+fn Model.record(edit self, category: Category, minutes: Int, day: Int) {
   notes = "Note {@last_id}"
   request = json.object()
     .put("project_id", category.project.id())
     .put("category_id", category.id())
-    .put("worked_on", "2027-02-01")
+    .put("worked_on", date(day))
     .put("minutes", minutes)
     .put("notes", notes)
   if is_done("/entries", request.finish(), not @merged.has(category.project)) {
-    filed = @next(category, minutes, notes, false)
-    @entries.push(filed)
+    filed = @next(category, day, minutes, notes, false)
+    @file(filed)
     @worked += minutes
   }
 }
@@ -193,6 +226,15 @@ fn Model.invoice(edit self, client: Int) {
   @invoices.push(invoice.body)
   for edit filed in @entries {
     if due.has(filed) { filed = Filed { ..filed, is_billed: true, invoice_id } }
+  }
+}
+
+fn Model.set_rate(edit self, category: Category, rate: Int, start: Int) {
+  starts_on = if start == 0 { "null" } else { json.quote(date(start)) }
+  request = "\{\"category_id\":{category.id()},\"rate_cents\":{rate},\"starts_on\":{starts_on}}"
+  if is_done("/rate-changes", request, not @merged.has(category.project)) {
+    @rates[(category, start)] = rate
+    @reprice()
   }
 }
 
@@ -225,6 +267,7 @@ fn Model.combine(edit self, a: Filed, b: Filed, to: Project, choice: Choice) {
       "project_id":{to.id()},"category_id":{choice.json(to)}}
     """
   is_allowed = a.id != b.id
+    and a.day == b.day
     and a.is_billed == b.is_billed
     and place is not none
     and place == choice.place(b.category, to)
@@ -258,13 +301,10 @@ fn Model.merge(edit self, source: Project, to: Project, choices: [Choice]) {
 
 fn Model.act(edit self, action: Action) {
   match action {
-    :record(category, minutes) => @record(category, minutes)
+    :record(category, minutes, day) => @record(category, minutes, day)
     :withdraw(pick) => @withdraw(@pick(pick) else return)
     :invoice(project) => @invoice(project.client)
-    :set_rate(category, rate) => {
-      _ = consultant().patch("/categories/{category.id()}", "\{\"rate_cents\":{rate}}")
-      @rates[Int(category)] = rate
-    }
+    :set_rate(category, rate, start) => @set_rate(category, rate, start)
     :set_increment(project, minutes) => {
       _ = consultant().patch("/projects/{project.id()}", "\{\"increment_minutes\":{minutes}}")
       @increments[Int(project)] = minutes
@@ -283,6 +323,7 @@ fn Model.act(edit self, action: Action) {
 fn compare_figures(reply: Reply, item: Str, filed: Filed, sign: Int) {
   expect reply.text_at("{item}.project_name") == filed.project().name
   expect reply.text_at("{item}.category_name") == filed.category.title
+  expect reply.text_at("{item}.worked_on") == date(filed.day)
   expect reply.int_at("{item}.rate_cents") == filed.rate
   expect reply.int_at("{item}.minutes") == sign * filed.minutes
   expect reply.int_at("{item}.billed_minutes") == sign * filed.billed_minutes()
@@ -304,6 +345,7 @@ fn Model.compare(self, client: Int, statement: Reply) {
     expect statement.int_at("{item}.category_id") == filed.category.id()
     expect statement.text_at("{item}.notes") == filed.notes
     expect statement.text_at("{item}.status") == if filed.is_billed { "billed" } else { "open" }
+    expect statement.int_at("{item}.rate_cents") == @rate_on(filed.category, filed.day)
     compare_figures(statement, item, filed, 1)
   }
 
@@ -337,13 +379,13 @@ fn play(actions: [Action]) -> Int {
     // Each run begins with some billed work and some open.
     var model = Model {}
     for action in [
-      Action.record(:audit_advice, 50),
-      :record(:tax_advice, 125),
-      :record(:audit_travel, 80),
+      Action.record(:audit_advice, 50, 2),
+      :record(:tax_advice, 125, 2),
+      :record(:audit_travel, 80, 2),
       :invoice(:audit),
-      :record(:launch_advice, 33),
-      :record(:audit_advice, 7),
-      :record(:tax_filing, 64),
+      :record(:launch_advice, 33, 2),
+      :record(:audit_advice, 7, 2),
+      :record(:tax_filing, 64, 2),
     ] {
       model.act(action)
     }
@@ -372,26 +414,26 @@ test "the server agrees with a plain model" (actions: Actions) {
 
 test "the server agrees with the model through each kind of action" {
   actions: List<Action> = [
-    :set_rate(:audit_advice, 20_001),
+    :set_rate(:audit_advice, 20_001, 3),
     :set_increment(:audit, 20),
     :split(0, 20, :launch, :by_name),
     :move(0, :launch, :by_name),
     :combine(1, 2, :tax, :by_name),
     :move(0, :tax, :by_name),  // It's refused, since that project has no travel.
     :move_two(0, 1, :launch, :by_name, :first),
-    :record(:tax_advice, 9),
+    :record(:tax_advice, 9, 2),
     :invoice(:launch),
     :split(0, 5, :audit, :second),
     :combine(0, 1, :tax, :first),
     :move(0, :tax, :first),
     :merge(:launch, :audit, :by_name, :second),
-    :record(:audit_travel, 11),
+    :record(:audit_travel, 11, 2),
     :withdraw(7),
     :invoice(:audit),
     :merge(:audit, :tax, :by_name, :by_name),  // So is this.
     :merge(:audit, :tax, :by_name, :first),
-    :record(:audit_advice, 5),
+    :record(:audit_advice, 5, 2),
     :combine(0, 1, :tax, :second),
   ]
-  expect play(actions) == 10
+  expect play(actions) == 11
 }

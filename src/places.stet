@@ -39,12 +39,7 @@ fn Destination.new(project_id: ProjectId, places: [Place], rates: [Rate]) -> Des
   }
 }
 
-pub fn destination(editor: Editor, edit tx: Tx, project_id: ProjectId) -> Destination {
-  claim if succeeds { result.project_id == project_id }
-  claim if succeeds {
-    any Tx.all<Place>(_, _) returned found { result.places == found }
-  }
-
+pub fn check_not_merged(editor: Editor, edit tx: Tx, project_id: ProjectId) {
   is_merged = error.found(
     tx.one<Bool>(
       "select merged_into_id is not null from {access.projects(editor)} where id = {project_id}"
@@ -53,7 +48,15 @@ pub fn destination(editor: Editor, edit tx: Tx, project_id: ProjectId) -> Destin
   if is_merged {
     fail error.conflict("project {project_id.value} was merged into another", code: "merged")
   }
+}
 
+pub fn destination(editor: Editor, edit tx: Tx, project_id: ProjectId) -> Destination {
+  claim if succeeds { result.project_id == project_id }
+  claim if succeeds {
+    any Tx.all<Place>(_, _) returned found { result.places == found }
+  }
+
+  check_not_merged(editor, edit tx, project_id)
   places = tx.all<Place>("""
     select project.client_id, project.id as project_id, project.name as project_name,
       category.id as category_id, category.name as category_name,

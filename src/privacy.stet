@@ -26,7 +26,7 @@ spec fn is_same_entry(a: Old, b: Old, reader: ClientId) -> Bool {
 
 // Another client's part may have any names and any notes.
 spec fn is_same_part(a: Part, b: Part, reader: ClientId) -> Bool {
-  a.minutes == b.minutes
+  (a.minutes, a.reprices) == (b.minutes, b.reprices)
     and is_renamed(a.place, b.place)
     and if a.place.client_id == reader { a == b }
 }

@@ -8,7 +8,7 @@ import server/two_worlds
 import ./helpers {
   Job, acme_audit, add_bookkeeper, add_client, add_contact, add_entry, add_job, bolt_launch,
   combination_json, consultant, created_id, fake_keys, halves_json, issue_invoice, merge_json,
-  move_entry, move_json, with_distinct_ids, with_server,
+  move_entry, move_json, set_rate, with_distinct_ids, with_server,
 }
 
 with scenarios
@@ -35,6 +35,7 @@ fn set_up_client(name: Str) -> Customer {
   _ = add_entry(second, 5, name)
   _ = staff.post("/invoices", "\{\"client_id\":{client},\"through\":\"2027-02-28\"}")
   _ = add_entry(second, 6, name)
+  _ = set_rate(second, 9500, "2027-01-01")
   for list in ["/entries", "/invoices", "/corrections"] {
     _ = contact.get("{list}?after={contact.get("{list}?limit=1").text_at("next")}")
   }
@@ -56,6 +57,7 @@ fn set_up_client(name: Str) -> Customer {
       "/splits",
       "/combinations",
       "/merges",
+      "/rate-changes",
     ],
     refused: [(contact, "POST PUT PATCH DELETE /*")],
   }

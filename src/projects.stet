@@ -1,5 +1,6 @@
 // A client's projects, each with its rounding, and its task categories with their rates. Only staff
-// reach these routes. A change of rate or rounding leaves the entries that exist as they are.
+// reach these routes. A change of rounding leaves the entries that exist as they are. Rates are
+// changed in rates.stet.
 import error
 import json { Json }
 import sql { Row }
@@ -116,7 +117,7 @@ fn list_categories(staff: Staff, edit tx: Tx, id: ProjectId, paging: Paging) -> 
   tx.page<Category>(rows, "id", paging.page())
 }
 
-data CategoryChanges is Json { name: Name? = none, rate_cents: HourlyRate? = none }
+data CategoryChanges is Json { name: Name? = none }
 
 fn change_category(
   editor: Editor,
@@ -127,9 +128,7 @@ fn change_category(
   name_key = changes.name.map(name => unicode.name_key(name))
   tx.execute("""
     update {access.categories(editor)}
-    set name = coalesce({changes.name}, name),
-      name_key = coalesce({name_key}, name_key),
-      rate_cents = coalesce({changes.rate_cents}, rate_cents)
+    set name = coalesce({changes.name}, name), name_key = coalesce({name_key}, name_key)
     where id = {id}
     """)
   error.found(tx.find<Category>(categories_today(editor.viewer()), id))

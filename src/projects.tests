@@ -28,8 +28,9 @@ test "a project's categories differ by more than their case" {
     expect staff.post(path, `{"name":"ADVICE ","rate_cents":1}`).status() == 409
     expect staff.patch("/categories/{travel}", `{"name":"advice"}`).status() == 409
     expect staff.patch("/categories/{travel}", `{"rate_cents":-1}`).status() == 400
-    expect staff.patch("/categories/{travel}", `{"rate_cents":7000}`).status() == 200
+    expect staff.patch("/categories/{travel}", `{"rate_cents":7000}`).status() == 400
+    expect staff.patch("/categories/{travel}", `{"name":"Trips"}`).status() == 200
     expect staff.get(path).json_at("items.1")
-      == `{"id":2,"project_id":1,"name":"Travel","rate_cents":7000}`
+      == `{"id":2,"project_id":1,"name":"Trips","rate_cents":6000}`
   })
 }

@@ -1,14 +1,24 @@
-// A category's rates. Only staff reach these routes.
+// A category's rates. Only staff reach these routes. A change to one reprices the work on its days,
+// as a refiling.
 import error
 import json { Json }
 import sql { Row }
 import time { Date }
 import server/db { Page, Tx }
+import server/http { Created }
 import server/verbs { Verbs }
-import ./access { CategoryId, Staff }
-import ./fields { Paging }
+import ./access { CategoryId, Editor, ProjectId, Staff }
+import ./fields { Day, Notes, Paging }
+import ./places
+import ./pricing { HourlyRate }
+import ./refilings { Refiling }
+import ./replacing { Step }
+import ./sources
 
-pub fn add_routes(edit router: access.Router) { router.query("GET /categories/:id/rates", list) }
+pub fn add_routes(edit router: access.Router) {
+  router.query("GET /categories/:id/rates", list)
+  router.change("POST /rate-changes", change)
+}
 
 // The first rate has no start. `is_later` puts it at the head of the list.
 data Listed is Row { rate_cents: Int, starts_on: Date?, is_later: Bool = false }
@@ -23,4 +33,56 @@ fn list(staff: Staff, edit tx: Tx, id: CategoryId, paging: Paging) -> Page<Liste
     union all select rate_cents, starts_on, true from {viewer.rates()} where category_id = {id}
     """
   tx.page<Listed>(rows, "is_later, starts_on", paging.page())
+}
+
+data Change is Json {
+  category_id: CategoryId,
+  rate_cents: HourlyRate,
+  starts_on: Day? = none,
+  reason: Notes = "",
+}
+
+fn change(editor: Editor, edit tx: Tx, request: Change) -> Created<Refiling> {
+  Change { category_id, rate_cents, starts_on, .. } = request
+  project_id = unmerged_project_of(editor, edit tx, category_id)
+  if starts_on is some(day) {
+    tx.must_change("""
+      insert into {access.rates(editor)} (category_id, starts_on, rate_cents)
+      values ({category_id}, {day}, {rate_cents})
+      on conflict (category_id, starts_on) do update set rate_cents = excluded.rate_cents
+      """)
+  } else {
+    tx.must_change(
+      "update {access.categories(editor)} set rate_cents = {rate_cents} where id = {category_id}"
+    )
+  }
+
+  steps = repricings(editor, edit tx, project_id, category_id, starts_on)
+  Created(refilings.save(editor, edit tx, :rate_change, request.reason, steps))
+}
+
+fn unmerged_project_of(editor: Editor, edit tx: Tx, id: CategoryId) -> ProjectId {
+  project_id = error.found(
+    tx.one<ProjectId>("select project_id from {access.categories(editor)} where id = {id}")
+  )
+  places.check_not_merged(editor, edit tx, project_id)
+  project_id
+}
+
+// Brings the work from `since` until the category's next rate into line with the rates as they now
+// are. Other days are left alone, since an entry from before rates had dates may be at any rate.
+fn repricings(
+  editor: Editor,
+  edit tx: Tx,
+  project_id: ProjectId,
+  category_id: CategoryId,
+  since: Date?,
+) -> List<Step> {
+  destination = places.destination(editor, edit tx, project_id)
+  days = destination.schedule.span_from(category_id, since)
+  sources.category_entries(editor, edit tx, project_id, category_id, days).filter_map(entry => {
+    rate_cents = destination.place(category_id, entry.work.worked_on).terms.rate_cents
+    if rate_cents == entry.work.place.terms.rate_cents { return none }
+    replacing.repricing(entry, rate_cents)
+  })
 }

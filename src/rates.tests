@@ -1,24 +1,14 @@
 // Dated rates, and what a change to one does to the work on its days.
 import keys
-import server/db { Db }
-import server/scenarios
-import server/test_db
+import server/scenarios { Reply }
 import ./helpers {
-  Job, acme_audit, add_entry, bolt_launch, combination_json, consultant, fake_keys, halves_json,
-  issue_invoice, merge_json, move_json, with_server,
+  Job, acme_audit, add_bookkeeper, add_contact, add_entry, bolt_launch, combination_json,
+  consultant, fake_keys, halves_json, issue_invoice, merge_json, move_entry, move_json, rate_json,
+  set_rate, with_server,
 }
 
 with scenarios
 with Keys, keys.KeyChecks = fake_keys()
-
-// Sets the job's rate for advice.
-fn set_rate(job: Job, rate_cents: Int, day: Str) {
-  with db.Pool = db.new_pool(), Db = test_db.of_scene() {
-    _ = db.execute(
-      db.unchecked("insert into rate values ({job.advice}, {day}::text::date, {rate_cents})")
-    )
-  }
-}
 
 // What each of a job's open and billed entries costs, from the earliest.
 fn prices(job: Job) -> List<Int> {
@@ -72,7 +62,8 @@ test "billed work that's moved after rates have risen, and moved back, costs wha
   with_server(() => {
     (staff, audit, launch) = (consultant(), acme_audit(), bolt_launch())
     _ = (add_entry(audit, 50, day: "2026-06-04"), issue_invoice(audit.client))
-    _ = (set_rate(audit, 15_000, "2026-07-01"), set_rate(launch, 11_000, "2026-07-01"))
+    expect set_rate(audit, 15_000, "2026-07-01").json_at("replacements") == "[]"
+    expect set_rate(launch, 11_000, "2026-07-01").json_at("replacements") == "[]"
 
     moved = staff.post("/moves", move_json([1], launch.project))
     expect moved.int_at("credited_cents") == -12_000 and moved.int_at("charged_cents") == 7200
@@ -123,5 +114,109 @@ test "a category shows today's rate, which changes at midnight UTC" {
     expect staff.patch("/categories/{audit.advice}", `{"name":"Counsel"}`).body
       == `{"id":1,"project_id":1,"name":"Counsel","rate_cents":18000}`
     expect staff.patch("/categories/9", `{"name":"Counsel"}`).status() == 404
+  })
+}
+
+fn total(job: Job, name: Str) -> Int {
+  consultant().get("/statement?client_id={job.client}").int_at("totals.{name}")
+}
+
+// Entries 1 and 2 are on invoice 1, and entry 3 is open. The project's rounding has since changed.
+fn summer_audit() -> Job {
+  audit = acme_audit()
+  _ = (add_entry(audit, 50, "June", "2026-06-30"), add_entry(audit, 50, "First", "2026-07-01"))
+  _ = (issue_invoice(audit.client), add_entry(audit, 20, "Second", "2026-07-02"))
+  rounding = `{"increment_minutes":1,"rounding":"down"}`
+  expect consultant().patch("/projects/{audit.project}", rounding).status() == 200
+  audit
+}
+
+test "a change reprices the work on its days, which keeps its notes and its rounding" {
+  with_server(() => {
+    (staff, audit) = (add_bookkeeper(), summer_audit())
+    issued = staff.get("/invoices/1").body
+    request = `{"category_id":1,"rate_cents":15000,"starts_on":"2026-07-01","reason":"Agreed"}`
+    changed = staff.post("/rate-changes", request)
+    expect changed.text_at("kind") == "rate_change" and changed.text_at("reason") == "Agreed"
+    expect changed.status() == 201 and changed.int_at("minutes") == 70
+    expect changed.int_at("credited_cents") == -12_000 and changed.int_at("charged_cents") == 15_000
+    expect staff.get("/refilings/1").body == changed.body
+
+    expect staff.get("/entries/1").text_at("status") == "billed"
+    for (id, notes, billed_minutes) in [(4, "First", 60), (5, "Second", 30)] {
+      entry = staff.get("/entries/{id}")
+      expect entry.text_at("notes") == notes and entry.int_at("billed_minutes") == billed_minutes
+      expect entry.int_at("increment_minutes") == 15 and entry.text_at("rounding") == "up"
+    }
+
+    expect staff.get("/invoices/1").body == issued
+    expect total(audit, "billed_cents") == 27_000 and total(audit, "open_cents") == 7500
+    expect staff.post("/rate-changes", request).json_at("replacements") == "[]"
+  })
+}
+
+// Sixty minutes on a day of each of three rates, as entries 1 to 3.
+fn three_rates() -> Job {
+  audit = acme_audit()
+  _ = (set_rate(audit, 15_000, "2026-07-01"), set_rate(audit, 18_000, "2026-09-01"))
+  for day in ["2026-06-30", "2026-08-31", "2026-09-01"] { _ = add_entry(audit, 60, day: day) }
+  audit
+}
+
+fn old_ids(refiling: Reply) -> List<Int> {
+  List.filled_by(refiling.int_at("replacements.size"), at => {
+    refiling.int_at("replacements.{at}.old_entry_ids.0")
+  })
+}
+
+test "a change leaves other days, other categories and withdrawn work alone" {
+  with_server(() => {
+    audit = three_rates()
+    _ = consultant().delete("/entries/{add_entry(audit, 60, day: "2026-08-01")}")
+    _ = add_entry(Job { ..audit, advice: audit.travel }, 60, day: "2026-08-01")
+    expect old_ids(set_rate(audit, 16_000, "2026-07-01")) == [2]
+    expect old_ids(set_rate(audit, 10_000)) == [1]
+    expect prices(audit) == [10_000, 6000, 16_000, 18_000]
+  })
+}
+
+test "a change needs staff, a category that isn't merged, and a rate and a day within the limits" {
+  with_server(() => {
+    (staff, audit, launch) = (consultant(), acme_audit(), bolt_launch())
+    for (request, status) in [
+      (rate_json(audit, -1), 400),
+      (rate_json(audit, 100_000_001), 400),
+      (rate_json(audit, 1, "1899-12-31"), 400),
+      (rate_json(audit, 1, "2026-02-30"), 400),
+      (rate_json(audit, 1, ""), 400),
+      (rate_json(Job { ..audit, advice: 9 }, 1), 404),
+      (rate_json(audit, 0, "1900-01-01"), 201),
+      (rate_json(audit, 100_000_000, "9999-12-31"), 201),
+    ] {
+      expect staff.post("/rate-changes", request).status() == status
+    }
+
+    bo = add_contact("bo", launch.client)
+    expect bo.post("/rate-changes", rate_json(launch, 1)).status() == 403
+    expect bo.get("/categories/{launch.advice}/rates").status() == 403
+
+    _ = staff.post("/merges", merge_json(audit.project, launch.project))
+    refused = staff.post("/rate-changes", rate_json(audit, 1))
+    expect refused.status() == 409 and refused.text_at("code") == "merged"
+    expect staff.get("/categories/{audit.advice}/rates").int_at("items.0.rate_cents") == 12_000
+  })
+}
+
+test "a repriced entry remembers the other side of its own move, and of no other entry's" {
+  with_server(() => {
+    (staff, audit, launch) = (consultant(), acme_audit(), bolt_launch())
+    _ = move_entry(add_entry(audit, 60, day: "2026-06-04"), launch.project)
+    _ = add_entry(launch, 60, "Compared with Acme", "2026-06-05")
+    expect old_ids(set_rate(launch, 9500)) == [2, 3] and prices(launch) == [9500, 9500]
+
+    refused = staff.patch("/entries/4", `{"notes":"from Acme"}`)
+    expect refused.status() == 422 and refused.text_at("code") == "names_other_client"
+    expect staff.get("/entries/5").text_at("notes") == "Compared with Acme"
+    expect staff.patch("/entries/5", `{"notes":"Compared with Acme's prices"}`).status() == 200
   })
 }

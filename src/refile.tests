@@ -2,7 +2,7 @@ import keys
 import server/scenarios { Reply }
 import ./helpers {
   Job, acme_audit, add_bookkeeper, add_category, add_entry, add_project, bolt_launch, consultant,
-  entry_json, fake_keys, issue_invoice, merge_json, move_entry, move_json, with_server,
+  entry_json, fake_keys, issue_invoice, merge_json, move_entry, move_json, set_rate, with_server,
 }
 
 with scenarios
@@ -30,7 +30,7 @@ test "moved invoiced work is credited as it was charged, and isn't invoiced agai
     id = add_entry(audit, 50)
     path = "/invoices/{issue_invoice(audit.client)}"
     issued = staff.get(path).body
-    _ = staff.patch("/categories/{audit.advice}", `{"rate_cents":50000}`)
+    _ = set_rate(audit, 50_000, "2027-02-02")
 
     moved = staff.post("/moves", move_json([id], launch.project))
     expect moved.int_at("credited_cents") == -12_000 and moved.int_at("charged_cents") == 7200
@@ -74,7 +74,7 @@ test "a split keeps the minutes, and the part that stays keeps its rate" {
   with_server(() => {
     (staff, audit, _) = (consultant(), acme_audit(), bolt_launch())
     _ = (add_entry(audit, 90), issue_invoice(audit.client))
-    _ = staff.patch("/categories/{audit.advice}", `{"rate_cents":50000}`)
+    _ = set_rate(audit, 50_000, "2027-02-02")
 
     request = `{"entry_id":1,"parts":[{"minutes":60,"notes":"Ledger"},`
       + `{"minutes":30,"notes":"Plan","project_id":2}]}`

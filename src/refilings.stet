@@ -19,7 +19,7 @@ pub fn add_routes(edit router: access.Router) {
   router.query("GET /refilings/:id", show)
 }
 
-pub type Kind = move | split | combination | merge
+pub type Kind = move | split | combination | merge | rate_change
 pub Kind is Json
 pub Kind is Row
 
@@ -145,8 +145,17 @@ pub fn save(editor: Editor, edit tx: Tx, kind: Kind, reason: Str, steps: [Step])
   entry_ids =
     tx.execute_all<EntryId>("select nextval('entry_id_seq') from generate_series(1, {new_count})")
 
-  stamps =
-    replacement_ids.map(id => Stamp { replacement_id: id, issued_at: summary.made_at, involved })
+  // A change of rate moves nothing, so one entry's other sides don't become another's.
+  stamps = List.filled_by(replacement_ids.size, at => Stamp {
+    replacement_id: replacement_ids[at],
+    issued_at: summary.made_at,
+    involved: if kind == :rate_change {
+      replacing.involved_clients(steps[at..at + 1])
+    } else {
+      involved
+    },
+  })
+
   retire(editor, edit tx, steps, replacement_ids)
   insert(editor, edit tx, postings.post_all(outcomes, stamps, entry_ids))
   find(editor.viewer(), edit tx, summary.id)

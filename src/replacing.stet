@@ -1,9 +1,9 @@
-// The rules of refiling. Entries are never edited: old ones are replaced by new ones. A move
-// replaces one by one, a split one by several, and a combination several by one.
+// The rules of refiling. Entries are never edited: old ones are replaced by new ones. A move or a
+// repricing replaces one by one, a split one by several, and a combination several by one.
 import sql { Row }
 import ./access { ClientId, EntryId, InvoiceId }
 import ./books { Item, Place, Work }
-import ./pricing { Minutes, Terms, is_price_of }
+import ./pricing { HourlyRate, Minutes, Terms, is_price_of }
 
 // What a client was charged for an entry: a line of an invoice, or else an earlier correction.
 pub data Charged is Row { invoice_id: InvoiceId?, item: Item }
@@ -12,7 +12,8 @@ pub data Charged is Row { invoice_id: InvoiceId?, item: Item }
 pub data Old { id: EntryId, work: Work, charged: Charged?, involved: List<ClientId> = [] }
 
 // A new entry that's asked for. Its place has today's rounding, and the rate for the work's day.
-pub data Part { place: Place, minutes: Minutes, notes: Text? }
+// A part that `reprices` takes its place's terms even though it stays in its category.
+pub data Part { place: Place, minutes: Minutes, notes: Text?, reprices: Bool = false }
 
 // Entries to replace, and the parts that take their place.
 pub data Step { olds: List<Old>, parts: List<Part> }
@@ -34,6 +35,7 @@ pub spec fn is_allowed(olds: [Old], parts: [Part]) -> Bool {
     and (every entry in olds { (entry.charged is none) == (olds[0].charged is none) })
     and not (olds.size == 1
       and parts.size == 1
+      and not parts[0].reprices
       and parts[0].place.category_id == olds[0].work.place.category_id)
 }
 
@@ -46,7 +48,8 @@ spec fn stays_put(olds: [Old], place: Place) -> Bool {
 
 // The work is where the part asked for, under that place's names, and is priced on its terms.
 spec fn is_filed_as(work: Work, part: Part, olds: [Old]) -> Bool {
-  terms = if stays_put(olds, part.place) { olds[0].work.place.terms } else { part.place.terms }
+  keeps_terms = not part.reprices and stays_put(olds, part.place)
+  terms = if keeps_terms { olds[0].work.place.terms } else { part.place.terms }
   work.place == Place { ..part.place, terms }
     and work.worked_on == olds[0].work.worked_on
     and work.minutes == part.minutes
@@ -93,7 +96,7 @@ spec fn is_corrected(outcome: Outcome, olds: [Old]) -> Bool {
 }
 
 // A client reads only notes that were written for this part, or that were already theirs and
-// have followed a move.
+// have followed a move or a repricing.
 spec fn has_own_notes(work: Work, part: Part, olds: [Old], parts: [Part]) -> Bool {
   if part.notes is some(written) {
     work.notes == written
@@ -137,14 +140,16 @@ pub fn replace_entries(olds: [Old], parts: [Part]) -> Outcome {
   if olds.any(entry => (entry.charged is not none) != is_billed) { fail Refusal.partly_billed }
 
   is_move = olds.size == 1 and parts.size == 1
-  if is_move and parts[0].place.category_id == first.work.place.category_id {
+  if is_move
+      and not parts[0].reprices
+      and parts[0].place.category_id == first.work.place.category_id {
     fail Refusal.already_there
   }
 
   new = parts.map(part => {
-    terms = terms_for(olds, part.place)
+    terms = if part.reprices { part.place.terms } else { terms_for(olds, part.place) }
 
-    // Only a move within one client carries its notes along.
+    // Only a move within one client, or a repricing, carries its notes along.
     keeps_notes = is_move and part.place.client_id == first.work.place.client_id
     work = Work {
       place: Place { ..part.place, terms },
@@ -158,6 +163,16 @@ pub fn replace_entries(olds: [Old], parts: [Part]) -> Outcome {
   })
 
   Outcome { credits: olds.filter_map(credit_for), new }
+}
+
+// Replaces an entry by one that differs only in its rate.
+pub fn repricing(entry: Old, rate_cents: HourlyRate) -> Step {
+  work = entry.work
+  place = Place { ..work.place, terms: Terms { ..work.place.terms, rate_cents } }
+  Step {
+    olds: [entry],
+    parts: [Part { place, minutes: work.minutes, notes: none, reprices: true }],
+  }
 }
 
 // The clients on every side of a refiling, and of those that led to it.

@@ -21,3 +21,15 @@ pub fn Schedule.rate_on(self, id: CategoryId, day: Date) -> HourlyRate? {
   latest = try @rates.get(after - 1)
   if latest.category_id == id { latest.rate_cents } else { none }
 }
+
+// The days from `since`, up to but not including `until`. Either end may be open.
+pub data Span { since: Date?, until: Date? }
+
+// The days of a rate that starts on `since`, or with none, those of the category's first rate.
+pub fn Schedule.span_from(self, id: CategoryId, since: Date?) -> Span {
+  next = @rates.first_where(rate => {
+    rate.category_id == id and if since is some(day) { day < rate.starts_on } else { true }
+  })
+
+  Span { since, until: next?.starts_on }
+}

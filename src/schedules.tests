@@ -13,3 +13,10 @@ test "a rate holds from its own day until its category's next, in whatever order
   expect schedule.rate_on(Id(4), june(30)) is none
   expect Schedule([]).rate_on(Id(1), june(1)) is none
 }
+
+test "a rate's days end where its category's next rate starts" {
+  schedule = Schedule([rate(2, 20, 300), rate(1, 15, 100), rate(3, 25, 400), rate(2, 10, 200)])
+  expect schedule.span_from(Id(2), none) == Span { since: none, until: june(10) }
+  expect schedule.span_from(Id(2), june(10)) == Span { since: june(10), until: june(20) }
+  expect schedule.span_from(Id(2), june(20)) == Span { since: june(20), until: none }
+}

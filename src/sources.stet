@@ -2,10 +2,11 @@
 import error
 import sql { Row }
 import server/db { Tx }
-import ./access { Editor, EntryId, ProjectId }
+import ./access { CategoryId, Editor, EntryId, ProjectId }
 import ./books { Entry }
 import ./entries
 import ./replacing { Charged, Old }
+import ./schedules { Span }
 
 // Returns these entries in the order given. Each has to be open or billed.
 pub fn current_entries(editor: Editor, edit tx: Tx, ids: [EntryId]) -> List<Old> {
@@ -47,6 +48,31 @@ pub fn project_entries(editor: Editor, edit tx: Tx, project_id: ProjectId) -> Li
     where project_id = {project_id} and status in ('open', 'billed') order by worked_on, id
     """)
   with_charges(editor, edit tx, found)
+}
+
+// Returns a category's open and billed entries on those days. The project's id finds them by index.
+pub fn category_entries(
+  editor: Editor,
+  edit tx: Tx,
+  project_id: ProjectId,
+  category_id: CategoryId,
+  days: Span,
+) -> List<Old> {
+  claim if succeeds {
+    any Tx.all<Entry>(_, _) returned found {
+      any Tx.all<ChargedLine>(_, _) returned lines {
+        result.size == found.size
+          and every at, source in result { is_read_as(source, found[at], lines) }
+      }
+    }
+  }
+
+  var rows = entries.rows(editor.viewer()).where(
+    "project_id = {project_id} and category_id = {category_id} and status in ('open', 'billed')"
+  )
+  if days.since is some(day) { rows = rows.where("worked_on >= {day}") }
+  if days.until is some(day) { rows = rows.where("worked_on < {day}") }
+  with_charges(editor, edit tx, tx.all<Entry>("select * from {rows} order by worked_on, id"))
 }
 
 spec fn is_current(entry: Entry) -> Bool { entry.status is :open | :billed }
