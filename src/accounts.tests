@@ -4,7 +4,7 @@ import server/scenarios
 import ./helpers {
   Job, acme_audit, add_bookkeeper, add_client, add_entry, bolt_launch, combination_json, consultant,
   created_id, entry_json, fake_keys, halves_json, keep_the_turn, merge_json, move_json, rate_json,
-  with_server, with_token,
+  removal_json, set_rate, with_server, with_token,
 }
 
 with scenarios
@@ -75,6 +75,7 @@ fn every_write() -> List<(Text, Text, Text)> {
     ("POST", "/projects/1/categories", `{"name":"Filing","rate_cents":1}`),
     ("PATCH", "/categories/1", `{"name":"Counsel"}`),
     ("POST", "/rate-changes", rate_json(audit, 1, "2027-01-01")),
+    ("POST", "/rate-removals", removal_json(audit, "2026-07-01")),
     ("POST", "/entries", entry_json(audit, 5)),
     ("PATCH", "/entries/1", `{"notes":"Call"}`),
     ("DELETE", "/entries/1", "\{}"),
@@ -94,7 +95,7 @@ test "no write that's under way is saved once its token has been ended or replac
     _ = created_id(consultant().post("/accounts", `{"name":"Partner","role":"consultant"}`))
     partner = with_token("partner", consultant().post("/accounts/2/token", "").text_at("token"))
     (audit, _, _) = (acme_audit(), bolt_launch(), add_bookkeeper())
-    _ = (add_entry(audit, 50), add_entry(audit, 10))
+    _ = (set_rate(audit, 15_000, "2026-07-01"), add_entry(audit, 50), add_entry(audit, 10))
 
     (reply, _) = tasks.all(
       () => partner.with_slow_body(400ms).call(method, path, body),

@@ -111,6 +111,10 @@ pub fn set_rate(job: Job, rate_cents: Int, day: Str? = none) -> Reply {
   changed
 }
 
+pub fn removal_json(job: Job, day: Str) -> Text {
+  json.object().put("category_id", job.advice).put("starts_on", day).finish()
+}
+
 // Acme pays 120.00 an hour, rounded up to 15 minutes.
 pub fn acme_audit() -> Job { add_job(add_client("Acme"), "Audit", 12_000, 15, "up") }
 

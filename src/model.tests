@@ -69,6 +69,7 @@ type Action =
   | withdraw(Pick)
   | invoice(Project)
   | set_rate(Category, Rate, Start)
+  | remove_rate(Category, Day)
   | set_increment(Project, Increment)
   | move(Pick, Project, Choice)
   | move_two(Pick, Pick, Project, Choice, Choice)
@@ -238,6 +239,16 @@ fn Model.set_rate(edit self, category: Category, rate: Int, start: Int) {
   }
 }
 
+fn Model.remove_rate(edit self, category: Category, day: Int) {
+  request = "\{\"category_id\":{category.id()},\"starts_on\":{json.quote(date(day))}}"
+  if not @merged.has(category.project) and not @rates.has((category, day)) {
+    expect consultant().post("/rate-removals", request).status() == 404
+  } else if is_done("/rate-removals", request, not @merged.has(category.project)) {
+    _ = @rates.swap_remove((category, day))
+    @reprice()
+  }
+}
+
 fn Model.move(edit self, asked: [(Filed, Choice)], to: Project) {
   moves = asked.map(((filed, choice)) => (copy filed, choice.place(filed.category, to)))
   listed = asked.map(((filed, choice)) => "\{\"id\":{filed.id},\"category_id\":{choice.json(to)}}")
@@ -305,6 +316,7 @@ fn Model.act(edit self, action: Action) {
     :withdraw(pick) => @withdraw(@pick(pick) else return)
     :invoice(project) => @invoice(project.client)
     :set_rate(category, rate, start) => @set_rate(category, rate, start)
+    :remove_rate(category, day) => @remove_rate(category, day)
     :set_increment(project, minutes) => {
       _ = consultant().patch("/projects/{project.id()}", "\{\"increment_minutes\":{minutes}}")
       @increments[Int(project)] = minutes
@@ -436,4 +448,26 @@ test "the server agrees with the model through each kind of action" {
     :combine(0, 1, :tax, :second),
   ]
   expect play(actions) == 11
+}
+
+test "the server agrees with the model as rates come and go around the work" {
+  actions: List<Action> = [
+    :set_rate(:audit_advice, 20_001, 3),
+    :record(:audit_advice, 20, 3),
+    :record(:audit_advice, 20, 1),
+    :set_rate(:audit_advice, 15_000, 2),
+    :invoice(:audit),
+    :set_increment(:audit, 7),
+    :set_rate(:audit_advice, 0, 0),
+    :set_rate(:launch_advice, 9999, 3),
+    :move_two(0, 7, :launch, :by_name, :by_name),
+    :remove_rate(:audit_advice, 2),
+    :remove_rate(:audit_advice, 2),  // It's refused.
+    :set_rate(:launch_advice, 5000, 1),
+    :remove_rate(:launch_advice, 3),
+    :merge(:launch, :audit, :by_name, :by_name),
+    :remove_rate(:launch_advice, 1),  // So is this.
+    :remove_rate(:audit_advice, 3),
+  ]
+  expect play(actions) == 10
 }

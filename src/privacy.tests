@@ -8,7 +8,7 @@ import server/two_worlds
 import ./helpers {
   Job, acme_audit, add_bookkeeper, add_client, add_contact, add_entry, add_job, bolt_launch,
   combination_json, consultant, created_id, fake_keys, halves_json, issue_invoice, merge_json,
-  move_entry, move_json, set_rate, with_distinct_ids, with_server,
+  move_entry, move_json, removal_json, set_rate, with_distinct_ids, with_server,
 }
 
 with scenarios
@@ -34,8 +34,9 @@ fn set_up_client(name: Str) -> Customer {
   _ = staff.delete("/entries/{add_entry(second, 4, name)}")
   _ = add_entry(second, 5, name)
   _ = staff.post("/invoices", "\{\"client_id\":{client},\"through\":\"2027-02-28\"}")
-  _ = add_entry(second, 6, name)
-  _ = set_rate(second, 9500, "2027-01-01")
+  _ = (set_rate(second, 9500, "2027-01-01"), set_rate(second, 9900, "2027-02-01"))
+  _ = created_id(staff.post("/rate-removals", removal_json(second, "2027-02-01")))
+  _ = staff.patch("/entries/{add_entry(second, 6)}", json.object().put("notes", name).finish())
   for list in ["/entries", "/invoices", "/corrections"] {
     _ = contact.get("{list}?after={contact.get("{list}?limit=1").text_at("next")}")
   }
@@ -58,6 +59,7 @@ fn set_up_client(name: Str) -> Customer {
       "/combinations",
       "/merges",
       "/rate-changes",
+      "/rate-removals",
     ],
     refused: [(contact, "POST PUT PATCH DELETE /*")],
   }
@@ -161,4 +163,6 @@ fn try_staff_writes(contact: TestClient, job: Job) {
     expect contact.patch("/entries/{id}", `{"notes":""}`).status() == 403
     expect contact.delete("/entries/{id}").status() == 403
   }
+
+  expect contact.post("/rate-removals", removal_json(job, "2027-02-01")).status() == 403
 }

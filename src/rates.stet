@@ -1,5 +1,5 @@
-// A category's rates. Only staff reach these routes. A change to one reprices the work on its days,
-// as a refiling.
+// A category's rates. Only staff reach these routes. Changing or removing one reprices the work on
+// its days, as a refiling.
 import error
 import json { Json }
 import sql { Row }
@@ -18,6 +18,7 @@ import ./sources
 pub fn add_routes(edit router: access.Router) {
   router.query("GET /categories/:id/rates", list)
   router.change("POST /rate-changes", change)
+  router.change("POST /rate-removals", remove)
 }
 
 // The first rate has no start. `is_later` puts it at the head of the list.
@@ -56,6 +57,21 @@ fn change(editor: Editor, edit tx: Tx, request: Change) -> Created<Refiling> {
       "update {access.categories(editor)} set rate_cents = {rate_cents} where id = {category_id}"
     )
   }
+
+  steps = repricings(editor, edit tx, project_id, category_id, starts_on)
+  Created(refilings.save(editor, edit tx, :rate_change, request.reason, steps))
+}
+
+data Removal is Json { category_id: CategoryId, starts_on: Day, reason: Notes = "" }
+
+fn remove(editor: Editor, edit tx: Tx, request: Removal) -> Created<Refiling> {
+  Removal { category_id, starts_on, .. } = request
+  project_id = unmerged_project_of(editor, edit tx, category_id)
+  _ = tx.execute_one<Date>("""
+    delete from {access.rates(editor)} where category_id = {category_id} and starts_on = {starts_on}
+    returning starts_on
+    """)
+    else fail error.not_found("no rate of category {category_id.value} starts on that day")
 
   steps = repricings(editor, edit tx, project_id, category_id, starts_on)
   Created(refilings.save(editor, edit tx, :rate_change, request.reason, steps))

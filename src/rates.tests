@@ -8,7 +8,7 @@ import ./database
 import ./helpers {
   Job, acme_audit, add_bookkeeper, add_contact, add_entry, bolt_launch, combination_json,
   consultant, fake_keys, halves_json, issue_invoice, merge_json, move_entry, move_json, rate_json,
-  set_rate, with_server,
+  removal_json, set_rate, with_server,
 }
 import ./main
 
@@ -212,6 +212,43 @@ test "a change needs staff, a category that isn't merged, and a rate and a day w
   })
 }
 
+test "removing a rate gives its days to the one before, and credits the correction" {
+  with_server(() => {
+    (staff, audit) = (consultant(), summer_audit())
+    _ = set_rate(audit, 15_000, "2026-07-01")
+    removed = staff.post("/rate-removals", removal_json(audit, "2026-07-01"))
+    expect removed.status() == 201 and removed.text_at("kind") == "rate_change"
+    expect removed.int_at("credited_cents") == -15_000 and removed.int_at("charged_cents") == 12_000
+    pair = staff.get("/corrections?refiling_id={removed.int_at("id")}")
+    expect pair.int_at("items.size") == 2 and not pair.contains("corrects_invoice_id")
+    expect total(audit, "billed_cents") == 24_000 and total(audit, "open_cents") == 6000
+    expect staff.post("/rate-removals", removal_json(audit, "2026-07-01")).status() == 404
+  })
+}
+
+test "a removal needs staff, a category that isn't merged, and one of its own rates" {
+  with_server(() => {
+    (staff, audit, launch) = (consultant(), three_rates(), bolt_launch())
+    for (request, status) in [
+      (removal_json(audit, "2026-07-02"), 404),
+      (removal_json(launch, "2026-07-01"), 404),
+      (removal_json(Job { ..audit, advice: 9 }, "2026-07-01"), 404),
+      (removal_json(audit, "1899-12-31"), 400),
+      (`{"category_id":1}`, 400),
+    ] {
+      expect staff.post("/rate-removals", request).status() == status
+    }
+
+    request = removal_json(audit, "2026-07-01")
+    expect add_contact("ann", audit.client).post("/rate-removals", request).status() == 403
+    expect prices(audit) == [12_000, 15_000, 18_000]
+
+    _ = staff.post("/merges", merge_json(audit.project, launch.project))
+    refused = staff.post("/rate-removals", request)
+    expect refused.status() == 409 and refused.text_at("code") == "merged"
+  })
+}
+
 test "a repriced entry remembers the other side of its own move, and of no other entry's" {
   with_server(() => {
     (staff, audit, launch) = (consultant(), acme_audit(), bolt_launch())
@@ -276,6 +313,14 @@ test "an older entry keeps its rate until a change covers its day, even with the
     expect old_ids(set_rate(audit, 16_000, "2026-06-05")) == [2]
     expect old_ids(set_rate(audit, 15_000, "2026-06-04")) == [1]
     expect prices(audit) == [15_000, 16_000] and total(audit, "billed_cents") == 31_000
+  })
+}
+
+test "a removal covers only the days of the rate that it removes" {
+  with_old_books(audit => {
+    _ = set_rate(audit, 16_000, "2026-07-01")
+    expect old_ids(consultant().post("/rate-removals", removal_json(audit, "2026-07-01"))) == [3]
+    expect prices(audit) == [12_000, 15_000]
   })
 }
 
