@@ -115,6 +115,22 @@ pub fn removal_json(job: Job, day: Str) -> Text {
   json.object().put("category_id", job.advice).put("starts_on", day).finish()
 }
 
+pub fn as_preview(request: Str) -> Text { "\{\"preview\":true,{request[1..]}" }
+
+// Each client's id, credit, charge and change in open work.
+pub fn preview(path: Str, request: Str) -> List<(Int, Int, Int, Int)> {
+  reply = consultant().post(path, as_preview(request))
+  expect reply.status() == 200
+  List.filled_by(reply.int_at("clients.size"), at => {
+    (
+      reply.int_at("clients.{at}.client_id"),
+      reply.int_at("clients.{at}.credited_cents"),
+      reply.int_at("clients.{at}.charged_cents"),
+      reply.int_at("clients.{at}.open_change_cents"),
+    )
+  })
+}
+
 // Acme pays 120.00 an hour, rounded up to 15 minutes.
 pub fn acme_audit() -> Job { add_job(add_client("Acme"), "Audit", 12_000, 15, "up") }
 

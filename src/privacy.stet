@@ -60,7 +60,7 @@ spec fn same_corrections(a: [CorrectionRow], b: [CorrectionRow], reader: ClientI
   }
 }
 
-// A step, and what's saved for it. refilings.save is proved to meet `is_saved` for each of its own.
+// A step, and what's saved for it. refilings.submit is proved to meet `is_saved` for each step.
 pub data Run { step: Step, outcome: Outcome, posting: Posting }
 
 spec fn Run.is_saved(self, stamp: Stamp) -> Bool {

@@ -5,13 +5,12 @@ import json { Json }
 import sql { Row }
 import time { Date }
 import server/db { Page, Tx }
-import server/http { Created }
 import server/verbs { Verbs }
 import ./access { CategoryId, Editor, ProjectId, Staff }
 import ./fields { Day, Notes, Paging }
 import ./places
 import ./pricing { HourlyRate }
-import ./refilings { Refiling }
+import ./refilings { Answer }
 import ./replacing { Step }
 import ./sources
 
@@ -41,9 +40,10 @@ data Change is Json {
   rate_cents: HourlyRate,
   starts_on: Day? = none,
   reason: Notes = "",
+  preview: Bool = false,
 }
 
-fn change(editor: Editor, edit tx: Tx, request: Change) -> Created<Refiling> {
+fn change(editor: Editor, edit tx: Tx, request: Change) -> Answer {
   Change { category_id, rate_cents, starts_on, .. } = request
   project_id = unmerged_project_of(editor, edit tx, category_id)
   if starts_on is some(day) {
@@ -59,12 +59,17 @@ fn change(editor: Editor, edit tx: Tx, request: Change) -> Created<Refiling> {
   }
 
   steps = repricings(editor, edit tx, project_id, category_id, starts_on)
-  Created(refilings.save(editor, edit tx, :rate_change, request.reason, steps))
+  refilings.submit(editor, edit tx, :rate_change, request.reason, steps, request.preview)
 }
 
-data Removal is Json { category_id: CategoryId, starts_on: Day, reason: Notes = "" }
+data Removal is Json {
+  category_id: CategoryId,
+  starts_on: Day,
+  reason: Notes = "",
+  preview: Bool = false,
+}
 
-fn remove(editor: Editor, edit tx: Tx, request: Removal) -> Created<Refiling> {
+fn remove(editor: Editor, edit tx: Tx, request: Removal) -> Answer {
   Removal { category_id, starts_on, .. } = request
   project_id = unmerged_project_of(editor, edit tx, category_id)
   _ = tx.execute_one<Date>("""
@@ -74,7 +79,7 @@ fn remove(editor: Editor, edit tx: Tx, request: Removal) -> Created<Refiling> {
     else fail error.not_found("no rate of category {category_id.value} starts on that day")
 
   steps = repricings(editor, edit tx, project_id, category_id, starts_on)
-  Created(refilings.save(editor, edit tx, :rate_change, request.reason, steps))
+  refilings.submit(editor, edit tx, :rate_change, request.reason, steps, request.preview)
 }
 
 fn unmerged_project_of(editor: Editor, edit tx: Tx, id: CategoryId) -> ProjectId {

@@ -6,9 +6,9 @@ import server/scenarios { Reply }
 import server/test_db
 import ./database
 import ./helpers {
-  Job, acme_audit, add_bookkeeper, add_contact, add_entry, bolt_launch, combination_json,
-  consultant, fake_keys, halves_json, issue_invoice, merge_json, move_entry, move_json, rate_json,
-  removal_json, set_rate, with_server,
+  Job, acme_audit, add_bookkeeper, add_contact, add_entry, as_preview, bolt_launch,
+  combination_json, consultant, fake_keys, halves_json, issue_invoice, merge_json, move_entry,
+  move_json, preview, rate_json, removal_json, set_rate, with_server,
 }
 import ./main
 
@@ -141,6 +141,11 @@ test "a change reprices the work on its days, which keeps its notes and its roun
     (staff, audit) = (add_bookkeeper(), summer_audit())
     issued = staff.get("/invoices/1").body
     request = `{"category_id":1,"rate_cents":15000,"starts_on":"2026-07-01","reason":"Agreed"}`
+    paths = ["/categories/1/rates", "/refilings", "/statement?client_id=1"]
+    earlier = paths.map(path => staff.get(path).body)
+    expect preview("/rate-changes", request) == [(audit.client, -12_000, 15_000, 1500)]
+    expect paths.map(path => staff.get(path).body) == earlier
+
     changed = staff.post("/rate-changes", request)
     expect changed.text_at("kind") == "rate_change" and changed.text_at("reason") == "Agreed"
     expect changed.status() == 201 and changed.int_at("minutes") == 70
@@ -182,6 +187,24 @@ test "a change leaves other days, other categories and withdrawn work alone" {
     expect old_ids(set_rate(audit, 16_000, "2026-07-01")) == [2]
     expect old_ids(set_rate(audit, 10_000)) == [1]
     expect prices(audit) == [10_000, 6000, 16_000, 18_000]
+  })
+}
+
+test "a merge is previewed and made at the rates of each entry's day, and then they're fixed" {
+  with_server(() => {
+    (staff, audit, launch) = (consultant(), three_rates(), bolt_launch())
+    _ = (set_rate(audit, 16_000, "2026-07-01"), set_rate(audit, 10_000))
+    _ = set_rate(launch, 11_000, "2026-08-31")
+    request = merge_json(audit.project, launch.project)
+    expect preview("/merges", request) == [(1, 0, 0, -44_000), (2, 0, 0, 31_000)]
+    expect not staff.get("/projects/{audit.project}").contains("merged_into_id")
+
+    expect staff.post("/merges", request).status() == 201
+    expect prices(launch) == [9000, 11_000, 11_000]
+    for change in [rate_json(audit, 1), as_preview(rate_json(audit, 1))] {
+      refused = staff.post("/rate-changes", change)
+      expect refused.status() == 409 and refused.text_at("code") == "merged"
+    }
   })
 }
 

@@ -1,15 +1,14 @@
-// The routes that refile work. Each reads its request as steps, which refilings.save carries out.
+// The routes that refile work. Each reads its request as steps, which refilings.submit carries out.
 import error
 import json { Json }
 import server/db { Tx }
-import server/http { Created }
 import server/verbs { Verbs }
 import ./access { CategoryId, Editor, EntryId, ProjectId }
 import ./books { Place }
 import ./fields { Notes }
 import ./places { Destination, fits }
 import ./pricing { Minutes }
-import ./refilings { Refiling }
+import ./refilings { Answer }
 import ./replacing { Old, Part, Step }
 import ./sources
 
@@ -29,10 +28,16 @@ spec fn is_place_for(place: Place, entry: Old, project_id: ProjectId, chosen: Ca
 
 data Moved is Json { id: EntryId, category_id: CategoryId? = none, notes: Notes? = none }
 type MovedList = List<Moved> where not it.is_empty(), "can't be empty"
-data Move is Json { entries: MovedList, project_id: ProjectId, reason: Notes = "" }
 
-fn move_entries(editor: Editor, edit tx: Tx, request: Move) -> Created<Refiling> {
-  claim before refilings.save(_, _, _, _, steps) {
+data Move is Json {
+  entries: MovedList,
+  project_id: ProjectId,
+  reason: Notes = "",
+  preview: Bool = false,
+}
+
+fn move_entries(editor: Editor, edit tx: Tx, request: Move) -> Answer {
+  claim before refilings.submit(_, _, _, _, steps, _) {
     steps.size == request.entries.size and any sources.current_entries(_, _, _) returned olds {
       olds.size == steps.size and every at, moved in request.entries {
         olds[at].id == moved.id
@@ -54,7 +59,7 @@ fn move_entries(editor: Editor, edit tx: Tx, request: Move) -> Created<Refiling>
     steps.push(Step { olds: [olds[at]], parts: [part] })
   }
 
-  Created(refilings.save(editor, edit tx, :move, request.reason, steps))
+  refilings.submit(editor, edit tx, :move, request.reason, steps, request.preview)
 }
 
 // Notes are required here and in a combination, since the old ones don't describe the new entry.
@@ -67,7 +72,13 @@ data SplitPart is Json {
 }
 
 type SplitParts = List<SplitPart> where 2 <= it.size <= 1000, "must have 2 to 1000 parts"
-data Split is Json { entry_id: EntryId, parts: SplitParts, reason: Notes = "" }
+
+data Split is Json {
+  entry_id: EntryId,
+  parts: SplitParts,
+  reason: Notes = "",
+  preview: Bool = false,
+}
 
 spec fn is_part_for(part: Part, asked: SplitPart, entry: Old) -> Bool {
   project_id = asked.project_id else entry.work.place.project_id
@@ -76,8 +87,8 @@ spec fn is_part_for(part: Part, asked: SplitPart, entry: Old) -> Bool {
     and is_place_for(part.place, entry, project_id, asked.category_id)
 }
 
-fn split_entry(editor: Editor, edit tx: Tx, request: Split) -> Created<Refiling> {
-  claim before refilings.save(_, _, _, _, steps) {
+fn split_entry(editor: Editor, edit tx: Tx, request: Split) -> Answer {
+  claim before refilings.submit(_, _, _, _, steps, _) {
     steps is [step]
       and (any sources.current_entries(_, _, _) returned olds { step.olds == olds })
       and step.olds is [entry]
@@ -106,7 +117,7 @@ fn split_entry(editor: Editor, edit tx: Tx, request: Split) -> Created<Refiling>
     parts.push(Part { place, minutes: part.minutes, notes: part.notes })
   }
 
-  Created(refilings.save(editor, edit tx, :split, request.reason, [Step { olds, parts }]))
+  refilings.submit(editor, edit tx, :split, request.reason, [Step { olds, parts }], request.preview)
 }
 
 type CombinedIds = List<EntryId> where it.size >= 2, "must have at least 2 entries"
@@ -117,10 +128,11 @@ data Combination is Json {
   category_id: CategoryId? = none,
   notes: Notes,
   reason: Notes = "",
+  preview: Bool = false,
 }
 
-fn combine_entries(editor: Editor, edit tx: Tx, request: Combination) -> Created<Refiling> {
-  claim before refilings.save(_, _, _, _, steps) {
+fn combine_entries(editor: Editor, edit tx: Tx, request: Combination) -> Answer {
+  claim before refilings.submit(_, _, _, _, steps, _) {
     steps is [step]
       and (any sources.current_entries(_, _, _) returned olds { step.olds == olds })
       and step.olds.map(entry => entry.id) == request.entry_ids
@@ -142,7 +154,14 @@ fn combine_entries(editor: Editor, edit tx: Tx, request: Combination) -> Created
   minutes = Minutes.of(olds.sum(entry => Int(entry.work.minutes)))
     else fail error.new(422, "that's too many minutes for one entry", code: "too_long")
   parts = [Part { place: mapped[0], minutes, notes: request.notes }]
-  Created(refilings.save(editor, edit tx, :combination, request.reason, [Step { olds, parts }]))
+  refilings.submit(
+    editor,
+    edit tx,
+    :combination,
+    request.reason,
+    [Step { olds, parts }],
+    request.preview,
+  )
 }
 
 data Mapping is Json { from_id: CategoryId, to_id: CategoryId }
@@ -152,6 +171,7 @@ data Merge is Json {
   into_project_id: ProjectId,
   category_map: List<Mapping> = [],
   reason: Notes = "",
+  preview: Bool = false,
 }
 
 spec fn mapped_to(mappings: [Mapping], id: CategoryId) -> CategoryId? {
@@ -180,8 +200,8 @@ fn chosen_categories(
 }
 
 // Moves all of a project's work to another, and closes it.
-fn merge_projects(editor: Editor, edit tx: Tx, request: Merge) -> Created<Refiling> {
-  claim before refilings.save(_, _, _, _, steps) {
+fn merge_projects(editor: Editor, edit tx: Tx, request: Merge) -> Answer {
+  claim before refilings.submit(_, _, _, _, steps, _) {
     any sources.project_entries(_, _, from_id) returned olds {
       from_id == request.project_id and steps.size == olds.size and every at, entry in olds {
         chosen = mapped_to(request.category_map, entry.work.place.category_id)
@@ -208,5 +228,5 @@ fn merge_projects(editor: Editor, edit tx: Tx, request: Merge) -> Created<Refili
   tx.must_change(
     "update {access.projects(editor)} set merged_into_id = {into_id} where id = {project_id}"
   )
-  Created(refilings.save(editor, edit tx, :merge, request.reason, steps))
+  refilings.submit(editor, edit tx, :merge, request.reason, steps, request.preview)
 }

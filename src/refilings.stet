@@ -1,17 +1,19 @@
-// Saves a refiling, and shows it to staff. A refiling is one request, which has a replacement for
-// each group of entries that it changes. It names both sides of a move, so no client may see it.
+// Saves or previews a refiling, and shows it to staff. A refiling is one request, which has a
+// replacement for each group of entries that it changes. It names both sides of a move, so no
+// client may see it.
 import error
 import format
 import json { Json }
 import sql { Everyone, Row }
 import server/db { Page, Tx }
-import server/http
+import server/http { Created, Reply }
 import server/row
 import server/verbs { Verbs }
 import ./access { AccountId, ClientId, Editor, Entries, EntryId, Lines, RefilingId, Staff, Viewer }
 import ./discretion { Draft }
 import ./fields { Paging }
 import ./postings { CorrectionRow, EntryRow, Posting, Stamp }
+import ./previews { Preview }
 import ./replacing { Outcome, Refusal, Step }
 
 pub fn add_routes(edit router: access.Router) {
@@ -92,11 +94,30 @@ pub data Replacement is Json, Row {
 
 pub data Refiling is Json { summary: format.Flat<Summary>, replacements: List<Replacement> }
 
-// Every refiling is saved here. If any step is refused, nothing is.
-pub fn save(editor: Editor, edit tx: Tx, kind: Kind, reason: Str, steps: [Step]) -> Refiling {
+pub type Answer = saved(Refiling) | previewed(Preview)
+
+pub Answer is Reply {
+  fn respond(take self) -> http.Response {
+    match self {
+      :saved(refiling) => Created(refiling).respond()
+      :previewed(preview) => Reply.respond(preview)
+    }
+  }
+}
+
+// Every refiling is checked here, and then saved or previewed. If any step is refused, nothing is
+// saved. A preview also undoes whatever its handler has written, such as a rate.
+pub fn submit(
+  editor: Editor,
+  edit tx: Tx,
+  kind: Kind,
+  reason: Str,
+  steps: [Step],
+  is_preview: Bool,
+) -> Answer {
   claim insert.calls.size <= 1
   claim Tx.insert_all.calls.size <= 2
-  claim if succeeds { insert returned _ }
+  claim if succeeds and not is_preview { insert returned _ }
 
   // What's inserted for each step keeps the promises of replacing.stet.
   claim before insert(_, _, posted) {
@@ -124,7 +145,18 @@ pub fn save(editor: Editor, edit tx: Tx, kind: Kind, reason: Str, steps: [Step])
 
   outcomes = outcomes_of(steps)
   involved = replacing.involved_clients(steps)
-  discretion.check_notes(editor, edit tx, drafts_in(steps), involved)
+  drafts = drafts_in(steps)
+  discretion.check_notes(editor, edit tx, drafts, involved)
+
+  // Postgres would refuse a NUL, with this same error, but a preview doesn't send it the text.
+  if reason.has('\0') or drafts.any(draft => draft.notes.has('\0')) {
+    fail error.bad_request("a value is invalid")
+  }
+
+  if is_preview {
+    tx.rollback()
+    return :previewed(previews.preview_of(steps, outcomes))
+  }
 
   minutes = outcomes.sum(outcome => outcome.new.sum(new => Int(new.work.minutes)))
   credited = outcomes.sum(outcome => outcome.credits.sum(credit => credit.item.amount_cents))
@@ -158,7 +190,7 @@ pub fn save(editor: Editor, edit tx: Tx, kind: Kind, reason: Str, steps: [Step])
 
   retire(editor, edit tx, steps, replacement_ids)
   insert(editor, edit tx, postings.post_all(outcomes, stamps, entry_ids))
-  find(editor.viewer(), edit tx, summary.id)
+  :saved(find(editor.viewer(), edit tx, summary.id))
 }
 
 fn insert(editor: Editor, edit tx: Tx, posted: [Posting]) {
