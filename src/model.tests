@@ -4,7 +4,8 @@ import json
 import keys
 import server/scenarios { Reply, TestClient }
 import ./helpers {
-  add_category, add_client, add_contact, add_project, consultant, fake_keys, with_server,
+  add_category, add_client, add_contact, add_project, as_preview, consultant, fake_keys, preview,
+  with_server,
 }
 
 with scenarios
@@ -120,6 +121,7 @@ data Model {
   merged: List<Project> = [],
   invoices: List<Text> = [],  // Each as it was first sent.
   corrections: List<Correction> = [],
+  previewed: List<(Int, Int, Int, Int)>? = none,  // The server's preview of the latest action.
 }
 
 fn Model.pick(self, pick: Pick) -> Filed? { @entries.get(pick % max(@entries.size, 1)) }
@@ -192,6 +194,18 @@ fn is_done(path: Str, request: Str, is_allowed: Bool) -> Bool {
   is_allowed
 }
 
+// Like `is_done`, but it asks for a preview first.
+fn Model.is_refiled(edit self, path: Str, request: Str, is_allowed: Bool) -> Bool {
+  if is_allowed {
+    @previewed = preview(path, request)
+  } else {
+    expect consultant().post(path, as_preview(request)).body
+      == consultant().post(path, request).body
+  }
+
+  is_done(path, request, is_allowed)
+}
+
 fn Model.record(edit self, category: Category, minutes: Int, day: Int) {
   notes = "Note {@last_id}"
   request = json.object()
@@ -233,7 +247,7 @@ fn Model.invoice(edit self, client: Int) {
 fn Model.set_rate(edit self, category: Category, rate: Int, start: Int) {
   starts_on = if start == 0 { "null" } else { json.quote(date(start)) }
   request = "\{\"category_id\":{category.id()},\"rate_cents\":{rate},\"starts_on\":{starts_on}}"
-  if is_done("/rate-changes", request, not @merged.has(category.project)) {
+  if @is_refiled("/rate-changes", request, not @merged.has(category.project)) {
     @rates[(category, start)] = rate
     @reprice()
   }
@@ -243,7 +257,7 @@ fn Model.remove_rate(edit self, category: Category, day: Int) {
   request = "\{\"category_id\":{category.id()},\"starts_on\":{json.quote(date(day))}}"
   if not @merged.has(category.project) and not @rates.has((category, day)) {
     expect consultant().post("/rate-removals", request).status() == 404
-  } else if is_done("/rate-removals", request, not @merged.has(category.project)) {
+  } else if @is_refiled("/rate-removals", request, not @merged.has(category.project)) {
     _ = @rates.swap_remove((category, day))
     @reprice()
   }
@@ -256,7 +270,7 @@ fn Model.move(edit self, asked: [(Filed, Choice)], to: Project) {
   is_allowed = not @merged.has(to)
     and Set.of(asked.map(((filed, _)) => filed.id)).size == asked.size
     and moves.all(((filed, place)) => place is not none and place != filed.category)
-  if is_done("/moves", request, is_allowed) { @move_all(moves) }
+  if @is_refiled("/moves", request, is_allowed) { @move_all(moves) }
 }
 
 fn Model.split(edit self, filed: Filed, minutes: Int, to: Project, choice: Choice) {
@@ -266,7 +280,7 @@ fn Model.split(edit self, filed: Filed, minutes: Int, to: Project, choice: Choic
       \{"minutes":{minutes},"notes":"Part","project_id":{to.id()},"category_id":{choice.json(to)}}]}
     """
   is_allowed = rest > 0 and place is not none and not @merged.has(to)
-  if is_done("/splits", request, is_allowed) and place is some(category) {
+  if @is_refiled("/splits", request, is_allowed) and place is some(category) {
     @replace([filed], [(filed.category, rest, "Rest"), (category, minutes, "Part")])
   }
 }
@@ -283,7 +297,7 @@ fn Model.combine(edit self, a: Filed, b: Filed, to: Project, choice: Choice) {
     and place is not none
     and place == choice.place(b.category, to)
     and not @merged.has(to)
-  if is_done("/combinations", request, is_allowed) and place is some(category) {
+  if @is_refiled("/combinations", request, is_allowed) and place is some(category) {
     @replace([a, b], [(category, a.minutes + b.minutes, "Both")])
   }
 }
@@ -304,7 +318,7 @@ fn Model.merge(edit self, source: Project, to: Project, choices: [Choice]) {
   is_allowed = source != to
     and not (@merged.has(source) or @merged.has(to) or choices.has(:foreign))
     and moves.all(((_, place)) => place is not none)
-  if is_done("/merges", request, is_allowed) {
+  if @is_refiled("/merges", request, is_allowed) {
     @move_all(moves)
     @merged.push(source)
   }
@@ -375,6 +389,20 @@ fn Model.compare(self, client: Int, statement: Reply) {
   expect statement.int_at("totals.billed_cents") == owed
 }
 
+fn worth(entries: [Filed], is_billed: Bool) -> Int {
+  entries.filter(filed => filed.is_billed == is_billed).sum(filed => filed.cents())
+}
+
+// What a preview should have said, from the entries before a refiling and after it.
+fn effects(earlier: [Filed], later: [Filed]) -> List<(Int, Int, Int, Int)> {
+  [1, 2].filter_map(client => {
+    lost = earlier.filter(filed => filed.client() == client and not later.has(filed))
+    gained = later.filter(filed => filed.client() == client and not earlier.has(filed))
+    if lost.is_empty() and gained.is_empty() { return none }
+    (client, -worth(lost, true), worth(gained, true), worth(gained, false) - worth(lost, false))
+  })
+}
+
 // Returns how many refilings were saved.
 fn play(actions: [Action]) -> Int {
   var saved = 0
@@ -403,7 +431,9 @@ fn play(actions: [Action]) -> Int {
     }
 
     for action in actions {
+      earlier = copy model.entries
       model.act(action)
+      if model.previewed.take() is some(said) { expect said == effects(earlier, model.entries) }
       statements = contacts.map(contact => contact.get("/statement"))
       for at, statement in statements { model.compare(at + 1, statement) }
       expect statements.sum(statement => statement.int_at("totals.minutes")) == model.worked
