@@ -4,8 +4,9 @@ import tasks
 import server/scenarios { Reply }
 import server/test_db
 import ./helpers {
-  Job, acme_audit, add_bookkeeper, add_entry, bolt_launch, combination_json, consultant, entry_json,
-  fake_keys, halves_json, issue_invoice, keep_the_turn, merge_json, move_json, with_server,
+  Job, acme_audit, add_bookkeeper, add_entry, as_preview, bolt_launch, combination_json, consultant,
+  entry_json, fake_keys, halves_json, issue_invoice, keep_the_turn, merge_json, move_json,
+  rate_json, with_server,
 }
 
 with scenarios
@@ -64,6 +65,7 @@ test "whatever is issued is dated when its turn came, and not when it was asked 
     ("/splits", halves_json(1, 50, [(audit, ""), (audit, "")])),
     ("/combinations", combination_json([1, 2], audit, "")),
     ("/merges", merge_json(1, 2)),
+    ("/rate-changes", rate_json(audit, 15_000)),
   )
   with_server(() => {
     _ = (acme_audit(), bolt_launch(), add_entry(audit, 50), add_entry(audit, 10))
@@ -96,6 +98,31 @@ test "an entry that's recorded during a merge is moved or refused" {
     expect replies[0].status() == 201 and replies[1].status() is 201 | 409
     expect total(audit.client, "minutes") == 0
     expect total(launch.client, "minutes") == if replies[1].status() == 201 { 50 } else { 0 }
+  })
+}
+
+test "work that's recorded, invoiced or moved in while its rate changes ends up at the new rate" {
+  audit = Job { client: 1, project: 1, advice: 1, travel: 2 }
+  cases: List<(Text, Text, Int, Int)> = [
+    ("/entries", entry_json(audit, 60), 0, 30_000),
+    ("/invoices", `{"client_id":1}`, 15_000, 0),
+    ("/moves", move_json([2], audit.project), 0, 30_000),
+  ]
+  (path, request, billed, open) = each(cases)
+  with_server(() => {
+    _ = (add_entry(acme_audit(), 60), add_entry(bolt_launch(), 60))
+    replies = at_once(("/rate-changes", rate_json(audit, 15_000, "2027-01-01")), (path, request))
+    expect replies.map(reply => reply.status()) == [201, 201]
+    expect total(1, "billed_cents") == billed and total(1, "open_cents") == open
+  })
+}
+
+test "work that's recorded during a preview doesn't take the rate that's previewed" {
+  with_server(() => {
+    audit = acme_audit()
+    request = as_preview(rate_json(audit, 15_000, "2027-01-01"))
+    replies = at_once(("/rate-changes", request), ("/entries", entry_json(audit, 60)))
+    expect replies[0].status() == 200 and replies[1].int_at("amount_cents") == 12_000
   })
 }
 

@@ -8,7 +8,7 @@ import server/two_worlds
 import ./helpers {
   Job, acme_audit, add_bookkeeper, add_client, add_contact, add_entry, add_job, bolt_launch,
   combination_json, consultant, created_id, fake_keys, halves_json, issue_invoice, merge_json,
-  move_entry, move_json, removal_json, set_rate, with_distinct_ids, with_server,
+  move_entry, move_json, rate_json, removal_json, set_rate, with_distinct_ids, with_server,
 }
 
 with scenarios
@@ -80,7 +80,7 @@ test "no request gets a 500, or breaks one of the database's rules" (seed: Seed)
 }
 
 // Gives the other side all of its names and notes. Invoiced work then moves both ways, and its
-// project is folded into Acme's.
+// project is folded into Acme's, where it's all repriced.
 fn trade_work_with(name: Str, audit: Job) -> Reply {
   staff = consultant()
   other = add_job(add_client(name), "{name} project", 9000, 6, "nearest")
@@ -100,6 +100,8 @@ fn trade_work_with(name: Str, audit: Job) -> Reply {
       """,
   )
   expect merged.status() == 201
+  repriced = rate_json(audit, 15_000).replace("}", ",\"reason\":\"{name}\"}")
+  expect staff.post("/rate-changes", repriced).int_at("replacements.size") == 4
   merged
 }
 
