@@ -166,5 +166,6 @@ fn try_staff_writes(contact: TestClient, job: Job) {
     expect contact.delete("/entries/{id}").status() == 403
   }
 
+  expect contact.post("/combinations", combination_json([1, 2], job, "")).status() == 403
   expect contact.post("/rate-removals", removal_json(job, "2027-02-01")).status() == 403
 }

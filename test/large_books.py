@@ -1,5 +1,6 @@
 #!/usr/bin/env python3
 """Takes a large project through each route of the built server, on a real database."""
+import datetime
 import http.client
 import json
 import os
@@ -10,6 +11,7 @@ from concurrent.futures import ThreadPoolExecutor
 
 # Up to 20,000, which combine into the longest entry that there can be.
 ENTRIES = int(os.environ.get("ENTRIES", 5000))
+RATES = int(os.environ.get("RATES", 500))
 TOKEN = "the-consultant's-token-for-this-script"
 PORT = int(os.environ["PORT"])
 
@@ -28,8 +30,18 @@ def call(method, path, body=None, token=TOKEN):
 def timed(method, path, body=None, token=TOKEN):
     start = time.monotonic()
     reply = call(method, path, body, token)
-    print(f"{time.monotonic() - start:6.2f} s  {method} {path[:60]}", flush=True)
+    kind = " (preview)" if body and body.get("preview") else ""
+    print(f"{time.monotonic() - start:6.2f} s  {method} {path[:60]}{kind}", flush=True)
     return reply
+
+
+def refile(path, body):
+    """Previews a refiling, and then makes it."""
+    clients = timed("POST", path, {**body, "preview": True})["clients"]
+    refiling = timed("POST", path, body)
+    for name in ["credited_cents", "charged_cents"]:
+        assert sum(client[name] for client in clients) == refiling[name]
+    return refiling
 
 
 def wait_for_server():
@@ -69,10 +81,25 @@ def while_recording(entry, action):
             recording.result()
 
 
+def add_daily_rates(category):
+    """Gives each of the last days before 2027 a rate of its own, and reads them all back."""
+    days = [str(datetime.date(2026, 12, 31) - datetime.timedelta(n)) for n in range(RATES)]
+    for n, day in enumerate(days):
+        change = {"category_id": category, "rate_cents": 6000 + n, "starts_on": day}
+        call("POST", "/rate-changes", change)
+    page = timed("GET", f"/categories/{category}/rates")
+    rates = page["items"]
+    while page.get("next"):
+        page = call("GET", f"/categories/{category}/rates?after={page['next']}")
+        rates += page["items"]
+    assert [rate.get("starts_on") for rate in rates] == [None] + sorted(days)
+
+
 def check_large_books():
     # A minute costs 200 cents at Acme, and 100 at Bolt.
     acme, audit, advice = add_job("Acme", 12_000)
-    bolt, launch, _ = add_job("Bolt", 6000)
+    bolt, launch, bolt_advice = add_job("Bolt", 1)
+    add_daily_rates(bolt_advice)
     entry = {"project_id": audit, "category_id": advice, "worked_on": "2027-02-01", "minutes": 5}
     with ThreadPoolExecutor(4) as pool:
         notes = [f"Confidential {n} " + "x" * 200 for n in range(ENTRIES)]
@@ -82,10 +109,15 @@ def check_large_books():
     invoice = timed("POST", "/invoices", {"client_id": acme})
     assert invoice["total_cents"] == 200 * minutes and len(invoice["lines"]) == ENTRIES
 
+    rate = {"category_id": advice, "starts_on": "2027-01-01"}
+    raised = refile("/rate-changes", {**rate, "rate_cents": 24_000})
+    assert (raised["credited_cents"], raised["charged_cents"]) == (-200 * minutes, 400 * minutes)
+    assert refile("/rate-removals", rate)["charged_cents"] == 200 * minutes
+
     _, other_project, other_category = add_job("Dune", 100)
     merge = while_recording(
         {**entry, "project_id": other_project, "category_id": other_category},
-        lambda: timed("POST", "/merges", {"project_id": audit, "into_project_id": launch}),
+        lambda: refile("/merges", {"project_id": audit, "into_project_id": launch}),
     )
     assert (merge["credited_cents"], merge["charged_cents"]) == (-200 * minutes, 100 * minutes)
     assert timed("GET", f"/refilings/{merge['id']}") == merge
@@ -108,16 +140,16 @@ def check_large_books():
 
     cove, review, _ = add_job("Cove", 18_000)
     moved = [{"id": r["new_entry_ids"][0], "notes": "Checked"} for r in merge["replacements"]]
-    move = timed("POST", "/moves", {"entries": moved, "project_id": review})
+    move = refile("/moves", {"entries": moved, "project_id": review})
     assert move["charged_cents"] == 300 * minutes
 
     ids = [r["new_entry_ids"][0] for r in move["replacements"]]
     request = {"entry_ids": ids, "project_id": review, "notes": ""}
-    combination = timed("POST", "/combinations", request)
+    combination = refile("/combinations", request)
     [whole] = combination["replacements"][0]["new_entry_ids"]
     parts = [{"minutes": 1, "notes": "y" * 900, "project_id": launch}] * 999
     parts.append({"minutes": combination["minutes"] - 999, "notes": "z" * 4000})
-    timed("POST", "/splits", {"entry_id": whole, "parts": parts})
+    refile("/splits", {"entry_id": whole, "parts": parts})
 
     at_bolt, at_cove = totals(bolt), totals(cove)
     assert (at_bolt["minutes"], at_bolt["billed_cents"]) == (999, 100 * 999)
