@@ -6,7 +6,7 @@ import server/db { Tx }
 import ./access { CategoryId, Editor, ProjectId }
 import ./books { Place }
 import ./pricing { Terms }
-import ./schedules { Rate, Schedule }
+import ./schedules { Rate, Schedule, is_rate_on }
 
 // A project that can take work. `places` has its categories at their first rates, and `schedule`
 // has their other rates. The maps index `places`.
@@ -29,6 +29,7 @@ fn name_of(place: Place) -> Text { unicode.name_key(place.category_name) }
 fn Destination.new(project_id: ProjectId, places: [Place], rates: [Rate]) -> Destination {
   require places.all(place => place.project_id == project_id)
   claim result.project_id == project_id and result.places == places
+  claim is_permutation(result.schedule.rates, rates)
 
   Destination {
     project_id,
@@ -54,6 +55,10 @@ pub fn destination(editor: Editor, edit tx: Tx, project_id: ProjectId) -> Destin
   claim if succeeds { result.project_id == project_id }
   claim if succeeds {
     any Tx.all<Place>(_, _) returned found { result.places == found }
+  }
+
+  claim if succeeds {
+    any Tx.all<Rate>(_, _) returned found { is_permutation(result.schedule.rates, found) }
   }
 
   check_not_merged(editor, edit tx, project_id)
@@ -85,8 +90,20 @@ fn Destination.listed(self, category_id: CategoryId) -> Place {
 
 pub fn Destination.check_category(self, category_id: CategoryId) { _ = @listed(category_id) }
 
-// Returns the category with its rate for that day.
+// The place is one of these categories, with its rate for that day.
+pub spec fn Destination.offers(self, place: Place, day: Date) -> Bool {
+  (id, rate_cents) = (place.category_id, place.terms.rate_cents)
+  any listed in @places {
+    place == Place { ..listed, terms: Terms { ..listed.terms, rate_cents } }
+      and (is_rate_on(rate_cents, @schedule.rates, id, day)
+        or (rate_cents == listed.terms.rate_cents and is_rate_on(none, @schedule.rates, id, day)))
+  }
+}
+
 pub fn Destination.place(self, category_id: CategoryId, day: Date) -> Place {
+  claim succeeds == any place in @places { place.category_id == category_id }
+  claim if succeeds { @offers(result, day) and result.category_id == category_id }
+
   @dated(@listed(category_id), day)
 }
 
@@ -108,7 +125,7 @@ pub spec fn fits(place: Place, source: Place, chosen: CategoryId?) -> Bool {
 // category sets the rate.
 pub fn Destination.place_for(self, source: Place, chosen: CategoryId?, day: Date) -> Place {
   claim succeeds == any place in @places { fits(place, source, chosen) }
-  claim if succeeds { @places.has(result) and fits(result, source, chosen) }
+  claim if succeeds { @offers(result, day) and fits(result, source, chosen) }
   claim if succeeds { result.project_id == @project_id }
 
   if chosen is some(id) { return @place(id, day) }

@@ -20,10 +20,13 @@ pub fn add_routes(edit router: access.Router) {
 }
 
 // The place is one that was read for this project during the request, and is right for the entry.
+// It has the rate for the entry's day.
 spec fn is_place_for(place: Place, entry: Old, project_id: ProjectId, chosen: CategoryId?) -> Bool {
   place.project_id == project_id
     and fits(place, entry.work.place, chosen)
-    and any places.destination(_, _, _) returned destination { destination.places.has(place) }
+    and any places.destination(_, _, _) returned destination {
+      destination.offers(place, entry.work.worked_on)
+    }
 }
 
 data Moved is Json { id: EntryId, category_id: CategoryId? = none, notes: Notes? = none }
@@ -37,6 +40,7 @@ data Move is Json {
 }
 
 fn move_entries(editor: Editor, edit tx: Tx, request: Move) -> Answer {
+  claim before refilings.submit(_, _, _, _, _, is_preview) { is_preview == request.preview }
   claim before refilings.submit(_, _, _, _, steps, _) {
     steps.size == request.entries.size and any sources.current_entries(_, _, _) returned olds {
       olds.size == steps.size and every at, moved in request.entries {
@@ -88,6 +92,7 @@ spec fn is_part_for(part: Part, asked: SplitPart, entry: Old) -> Bool {
 }
 
 fn split_entry(editor: Editor, edit tx: Tx, request: Split) -> Answer {
+  claim before refilings.submit(_, _, _, _, _, is_preview) { is_preview == request.preview }
   claim before refilings.submit(_, _, _, _, steps, _) {
     steps is [step]
       and (any sources.current_entries(_, _, _) returned olds { step.olds == olds })
@@ -104,8 +109,9 @@ fn split_entry(editor: Editor, edit tx: Tx, request: Split) -> Answer {
     invariant parts.size == at
     invariant every done in 0..at { is_part_for(parts[done], request.parts[done], olds[0]) }
     invariant every id, known in destinations {
-      known.project_id == id
-        and any places.destination(_, _, _) returned read { read.places == known.places }
+      known.project_id == id and any places.destination(_, _, _) returned read {
+        read.places == known.places and read.schedule == known.schedule
+      }
     }
 
     project_id = part.project_id else source.project_id
@@ -132,15 +138,15 @@ data Combination is Json {
 }
 
 fn combine_entries(editor: Editor, edit tx: Tx, request: Combination) -> Answer {
+  claim before refilings.submit(_, _, _, _, _, is_preview) { is_preview == request.preview }
   claim before refilings.submit(_, _, _, _, steps, _) {
     steps is [step]
       and (any sources.current_entries(_, _, _) returned olds { step.olds == olds })
       and step.olds.map(entry => entry.id) == request.entry_ids
       and step.parts is [part]
       and part.notes == request.notes
-      and every entry in step.olds {
-        is_place_for(part.place, entry, request.project_id, request.category_id)
-      }
+      and is_place_for(part.place, step.olds[0], request.project_id, request.category_id)
+      and every entry in step.olds { fits(part.place, entry.work.place, request.category_id) }
   }
 
   olds = sources.current_entries(editor, edit tx, request.entry_ids)
@@ -201,6 +207,7 @@ fn chosen_categories(
 
 // Moves all of a project's work to another, and closes it.
 fn merge_projects(editor: Editor, edit tx: Tx, request: Merge) -> Answer {
+  claim before refilings.submit(_, _, _, _, _, is_preview) { is_preview == request.preview }
   claim before refilings.submit(_, _, _, _, steps, _) {
     any sources.project_entries(_, _, from_id) returned olds {
       from_id == request.project_id and steps.size == olds.size and every at, entry in olds {

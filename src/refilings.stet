@@ -117,7 +117,16 @@ pub fn submit(
 ) -> Answer {
   claim insert.calls.size <= 1
   claim Tx.insert_all.calls.size <= 2
-  claim if succeeds and not is_preview { insert returned _ }
+  claim if succeeds and not is_preview { insert returned _ and Tx.rollback never called }
+
+  // A preview writes nothing, and ends the transaction with a rollback.
+  claim if is_preview {
+    Tx.execute never called
+      and Tx.execute_one never called
+      and Tx.execute_all never called
+      and Tx.insert_all never called
+      and if succeeds { Tx.rollback called }
+  }
 
   // What's inserted for each step keeps the promises of replacing.stet.
   claim before insert(_, _, posted) {
@@ -130,15 +139,24 @@ pub fn submit(
   }
 
   // New notes have been checked for the name of every client who's involved, and each new entry
-  // remembers those clients.
+  // remembers those clients. A repriced entry remembers those of its own step.
   claim before insert(_, _, posted) {
     any discretion.check_notes(_, _, drafts, involved) returned _ {
       (every step in steps { has_notes_of(drafts, step) })
         and (every id: ClientId {
           involved.has(id) == any step in steps { replacing.involves(step, id) }
         })
-        and every posting in posted {
-          every entry in posting.entries { entry.involved_client_ids == involved }
+        and posted.size == steps.size
+        and every at, posting in posted {
+          every entry in posting.entries {
+            if kind == :rate_change {
+              every id: ClientId {
+                entry.involved_client_ids.has(id) == replacing.involves(steps[at], id)
+              }
+            } else {
+              entry.involved_client_ids == involved
+            }
+          }
         }
     }
   }
