@@ -90,13 +90,18 @@ fn Destination.listed(self, category_id: CategoryId) -> Place {
 
 pub fn Destination.check_category(self, category_id: CategoryId) { _ = @listed(category_id) }
 
+pub spec fn Destination.has_rate(self, id: CategoryId, day: Date, cents: Int) -> Bool {
+  is_rate_on(cents, @schedule.rates, id, day)
+    or (is_rate_on(none, @schedule.rates, id, day) and any listed in @places {
+      listed.category_id == id and listed.terms.rate_cents == cents
+    })
+}
+
 // The place is one of these categories, with its rate for that day.
 pub spec fn Destination.offers(self, place: Place, day: Date) -> Bool {
-  (id, rate_cents) = (place.category_id, place.terms.rate_cents)
-  any listed in @places {
+  rate_cents = place.terms.rate_cents
+  @has_rate(place.category_id, day, rate_cents) and any listed in @places {
     place == Place { ..listed, terms: Terms { ..listed.terms, rate_cents } }
-      and (is_rate_on(rate_cents, @schedule.rates, id, day)
-        or (rate_cents == listed.terms.rate_cents and is_rate_on(none, @schedule.rates, id, day)))
   }
 }
 

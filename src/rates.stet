@@ -8,10 +8,10 @@ import server/db { Page, Tx }
 import server/verbs { Verbs }
 import ./access { CategoryId, Editor, ProjectId, Staff }
 import ./fields { Day, Notes, Paging }
-import ./places
+import ./places { Destination }
 import ./pricing { HourlyRate }
 import ./refilings { Answer }
-import ./replacing { Step }
+import ./replacing { Old, Step }
 import ./sources
 
 pub fn add_routes(edit router: access.Router) {
@@ -44,6 +44,16 @@ data Change is Json {
 }
 
 fn change(editor: Editor, edit tx: Tx, request: Change) -> Answer {
+  claim before refilings.submit(_, _, _, _, _, is_preview) { is_preview == request.preview }
+  claim before refilings.submit(_, _, _, _, steps, _) {
+    any repricings(_, _, _, id, since) returned found {
+      id == request.category_id and since == request.starts_on and steps == found
+    }
+  }
+
+  // The rates are read once they've been changed.
+  claim before repricings(_, _, _, _, _) { Tx.must_change returned _ }
+
   Change { category_id, rate_cents, starts_on, .. } = request
   project_id = unmerged_project_of(editor, edit tx, category_id)
   if starts_on is some(day) {
@@ -70,6 +80,16 @@ data Removal is Json {
 }
 
 fn remove(editor: Editor, edit tx: Tx, request: Removal) -> Answer {
+  claim before refilings.submit(_, _, _, _, _, is_preview) { is_preview == request.preview }
+  claim before refilings.submit(_, _, _, _, steps, _) {
+    any repricings(_, _, _, id, since) returned found {
+      id == request.category_id and since == request.starts_on and steps == found
+    }
+  }
+
+  // The rates are read once they've been changed.
+  claim before repricings(_, _, _, _, _) { Tx.execute_one<Date>(_, _) returned some(_) }
+
   Removal { category_id, starts_on, .. } = request
   project_id = unmerged_project_of(editor, edit tx, category_id)
   _ = tx.execute_one<Date>("""
@@ -99,11 +119,58 @@ fn repricings(
   category_id: CategoryId,
   since: Date?,
 ) -> List<Step> {
+  claim if succeeds {
+    any steps_for(olds, rates, id) returned steps {
+      result == steps
+        and id == category_id
+        and (any places.destination(_, _, _) returned read { identical(read, rates) })
+        and any sources.category_entries(_, _, _, asked, days) returned found {
+          asked == id and days == rates.schedule.span_from(id, since) and found == olds
+        }
+    }
+  }
+
   destination = places.destination(editor, edit tx, project_id)
   days = destination.schedule.span_from(category_id, since)
-  sources.category_entries(editor, edit tx, project_id, category_id, days).filter_map(entry => {
-    rate_cents = destination.place(category_id, entry.work.worked_on).terms.rate_cents
-    if rate_cents == entry.work.place.terms.rate_cents { return none }
-    replacing.repricing(entry, rate_cents)
-  })
+  olds = sources.category_entries(editor, edit tx, project_id, category_id, days)
+  steps_for(olds, destination, category_id)
+}
+
+fn steps_for(olds: [Old], rates: Destination, id: CategoryId) -> List<Step> {
+  // No entry is left at a rate other than its day's.
+  claim if succeeds {
+    every entry in olds {
+      rates.has_rate(id, entry.work.worked_on, entry.work.place.terms.rate_cents)
+        or any step in result { step.olds == [entry] }
+    }
+  }
+
+  // Each step gives one of the entries its day's rate, which it didn't have.
+  claim if succeeds {
+    every step in result {
+      step.olds is [entry]
+        and step.parts is [part]
+        and olds.has(entry)
+        and step == replacing.repricing(entry, part.place.terms.rate_cents)
+        and rates.has_rate(id, entry.work.worked_on, part.place.terms.rate_cents)
+        and part.place.terms.rate_cents != entry.work.place.terms.rate_cents
+    }
+  }
+
+  // No entry is replaced twice, which would double its minutes and its credit.
+  claim if succeeds and olds.all_distinct(entry => entry.id) {
+    result.all_distinct(step => step.olds[0].id)
+  }
+
+  var steps = List<Step>()
+  for at, entry in olds {
+    invariant every step in steps { step.olds is [done] and olds[..at].has(done) }
+
+    rate_cents = rates.place(id, entry.work.worked_on).terms.rate_cents
+    if rate_cents != entry.work.place.terms.rate_cents {
+      steps.push(replacing.repricing(entry, rate_cents))
+    }
+  }
+
+  steps
 }

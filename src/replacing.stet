@@ -117,6 +117,13 @@ pub spec fn is_outcome_of(outcome: Outcome, olds: [Old], parts: [Part]) -> Bool 
     and is_corrected(outcome, olds)
 }
 
+// The work has a new rate, and the price that follows from it. All else is as it was.
+spec fn is_repriced(work: Work, was: Work, rate_cents: HourlyRate) -> Bool {
+  terms = Terms { ..was.place.terms, rate_cents }
+  work == Work { ..was, place: Place { ..was.place, terms }, price: work.price }
+    and is_price_of(work.price, was.minutes, terms)
+}
+
 pub spec fn involves(step: Step, id: ClientId) -> Bool {
   (any part in step.parts { part.place.client_id == id })
     or any entry in step.olds { entry.work.place.client_id == id or entry.involved.has(id) }
@@ -167,6 +174,13 @@ pub fn replace_entries(olds: [Old], parts: [Part]) -> Outcome {
 
 // Replaces an entry by one that differs only in its rate.
 pub fn repricing(entry: Old, rate_cents: HourlyRate) -> Step {
+  claim result.olds == [entry] and is_allowed(result.olds, result.parts)
+  claim every outcome: Outcome {
+    if is_outcome_of(outcome, result.olds, result.parts) {
+      outcome.new is [new] and is_repriced(new.work, entry.work, rate_cents)
+    }
+  }
+
   work = entry.work
   place = Place { ..work.place, terms: Terms { ..work.place.terms, rate_cents } }
   Step {

@@ -72,3 +72,19 @@ pub fn Schedule.span_from(self, id: CategoryId, since: Date?) -> Span {
 
   Span { since, until: next?.starts_on }
 }
+
+// Adding, replacing or removing a rate changes the rate of no day outside its span, so work on
+// other days needs no repricing.
+pub proof fn other_days_keep_their_rate(was: Schedule, now: Schedule, id: CategoryId, start: Date) {
+  require every rate: Rate {
+    if (rate.category_id, rate.starts_on) != (id, start) {
+      was.rates.has(rate) == now.rates.has(rate)
+    }
+  }
+
+  claim every other: CategoryId, day: Date, cents: Int? {
+    if other != id or not now.span_from(id, start).covers(day) {
+      is_rate_on(cents, was.rates, other, day) == is_rate_on(cents, now.rates, other, day)
+    }
+  }
+}
