@@ -128,6 +128,13 @@ pub fn submit(
       and if succeeds { Tx.rollback called }
   }
 
+  // Its figures come from the outcomes that the real request would save.
+  claim if succeeds and is_preview {
+    any outcomes_of(asked) returned outcomes {
+      asked == steps and result == :previewed(previews.preview_of(steps, outcomes))
+    }
+  }
+
   // What's inserted for each step keeps the promises of replacing.stet.
   claim before insert(_, _, posted) {
     any postings.post_all(outcomes, stamps, _) returned _ {
