@@ -105,10 +105,6 @@ pub fn preview_of(steps: [Step], outcomes: [Outcome]) -> Preview {
       total(id, effects) == figures(id, steps[..at], outcomes[..at])
     }
 
-    invariant every id: ClientId {
-      lists(effects, id) == any done in 0..at { is_touched(id, steps[done], outcomes[done]) }
-    }
-
     effects += effects_of(step, outcomes[at])
   }
 

@@ -107,6 +107,8 @@ fn split_entry(editor: Editor, edit tx: Tx, request: Split) -> Answer {
   var destinations = Map<ProjectId, Destination>(), parts = List<Part>()
   for at, part in request.parts {
     invariant parts.size == at
+
+    // The parts so far are those that were asked for.
     invariant every done in 0..at { is_part_for(parts[done], request.parts[done], olds[0]) }
     invariant every id, known in destinations {
       known.project_id == id and any places.destination(_, _, _) returned read {
