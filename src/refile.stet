@@ -48,6 +48,7 @@ fn move_entries(editor: Editor, edit tx: Tx, request: Move) -> Answer {
           and steps[at].olds == [olds[at]]
           and steps[at].parts is [part]
           and part.notes == moved.notes
+          and not part.reprices
           and is_place_for(part.place, olds[at], request.project_id, moved.category_id)
       }
     }
@@ -88,6 +89,7 @@ spec fn is_part_for(part: Part, asked: SplitPart, entry: Old) -> Bool {
   project_id = asked.project_id else entry.work.place.project_id
   part.minutes == asked.minutes
     and part.notes == asked.notes
+    and not part.reprices
     and is_place_for(part.place, entry, project_id, asked.category_id)
 }
 
@@ -147,6 +149,7 @@ fn combine_entries(editor: Editor, edit tx: Tx, request: Combination) -> Answer 
       and step.olds.map(entry => entry.id) == request.entry_ids
       and step.parts is [part]
       and part.notes == request.notes
+      and not part.reprices
       and is_place_for(part.place, step.olds[0], request.project_id, request.category_id)
       and every entry in step.olds { fits(part.place, entry.work.place, request.category_id) }
   }
@@ -217,6 +220,7 @@ fn merge_projects(editor: Editor, edit tx: Tx, request: Merge) -> Answer {
         steps[at].olds == [entry]
           and steps[at].parts is [part]
           and part.notes is none
+          and not part.reprices
           and is_place_for(part.place, entry, request.into_project_id, chosen)
       }
     }
