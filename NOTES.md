@@ -1,7 +1,7 @@
 # Notes
 
 ## Open questions
-None.
+1. Should a reason be kept from clients whenever its work has crossed between clients? The ticket shows every reason, but "Moved to Bolt" would break rule 6. So for now a client isn't shown one that has the other side's name or notes, and is shown the rest. No search can catch a nickname, a paraphrase or a name that's no longer anywhere in the books, and your older reasons were typed for staff alone. Look through those in `GET /refilings` before you upgrade.
 
 ## Rules that must always hold
 1. Moving, splitting, combining, folding or repricing never adds or loses a minute that I worked.
@@ -13,6 +13,7 @@ None.
 7. Only the consultant and her bookkeeper change the books, and nothing is saved with a token once I've ended or replaced it.
 8. All open and billed work has its category's rate for the day it was worked, in whatever order I entered the rates and the work. The one exception is an entry from before rates had dates, and what it's split or combined into in place. That keeps its rate until a change or removal covers its day.
 9. A preview changes nothing, and its figures are those of the same request made for real on the same books.
+10. A reason on a correction is that of the refiling that issued it, as I typed it, and of no other. Showing it changes no amount, minute or invoice.
 
 ## Other rules
 - One server holds one consultant's books, in one currency, with no tax and no record of payments.
@@ -33,9 +34,14 @@ None.
 - Replaced and withdrawn entries are kept, and only staff see them. A client's invoices and corrections still list that work.
 - Once an entry crosses to another client, neither client sees its old notes, since they may describe either's work. Staff still do, and can write new ones.
 - The other side, for the check on new notes, is every other client in the same request, or in a refiling that led to one of its entries. A change of rate moves nothing, so each repriced entry keeps just the other sides that it had.
+- Staff see every correction's reason, even in a client's statement. No refiling is refused for what its reason says. A client's corrections just have no `reason` if it has any of these:
+  - The name of a client who has been on the other side of any of their refilings, as it's spelled now or on an invoice. One word of it is enough, other than a single letter or a word such as "the" or "Ltd".
+  - That client's notes.
+  - The notes of an entry in this refiling or one that led to it, if the entry is another client's or crossed between clients. Notes count if they're quoted whole, or for their first 40 characters.
+- Who sees a reason is decided once, when it's saved, or for older refilings when the books are opened. Later names, notes and moves don't change it. Reasons aren't searched for project or category names.
 - Only notes that are written during or after a refiling, on its entries, are checked for names. A client's own project names, category names and earlier notes aren't. So work that's moved from Acme to Bolt's project "Acme rollout" shows that name on Bolt's correction, for good.
 - There's no list of a client's short or former names. New notes can say "Dune" for Dune Holdings, or repeat the old notes.
-- Invoices and corrections have no notes, since they could never be taken back.
+- Invoices and corrections have no notes, since they could never be taken back. Nor can a reason be edited or taken back.
 - A merge is all or nothing. The merged project takes no more work, and that can't be undone. Its categories aren't copied, and only those with work need a place.
 - With `nearest`, a tie rounds up. With `nearest` or `down`, a short entry can bill nothing. Half a cent rounds up, on each entry.
 - Invoices are numbered from 1 across all clients, with no gaps. Invoices and corrections are dated by the database's clock as they're saved, so their dates are in the order of issue.
@@ -44,4 +50,4 @@ None.
 - A very large refiling may hold everyone up. It takes about half a second for each 1,000 entries, and once 13 changes are waiting for it, statements and changes to accounts wait too.
 - Ending or replacing a token waits for any change that it's saving. One that's still waiting its turn gets 401.
 - `ADMIN_TOKEN` always signs in the consultant, until the setting is changed.
-- An entry has 1 to 100,000 minutes, on a day in the years 1900 to 9999. A rate is 0 to 100,000,000 cents an hour and starts in those years, and an increment is 1 to 1,440 minutes. A name has up to 200 characters, and notes 4,000. A split has up to 1,000 parts, and a request up to 1 MiB.
+- An entry has 1 to 100,000 minutes, on a day in the years 1900 to 9999. A rate is 0 to 100,000,000 cents an hour and starts in those years, and an increment is 1 to 1,440 minutes. A name has up to 200 characters, and notes or a reason 4,000. A split has up to 1,000 parts, and a request up to 1 MiB.
