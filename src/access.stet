@@ -257,6 +257,18 @@ pub fn Viewer.entries(self) -> Rows<Entries> {
   if @scope is :every_client { rows } else { rows.where("status in ('open', 'billed')") }
 }
 
+pub data Reason is Row { replacement_id: Int, reason: Text }
+
+// The reason for each replacement's corrections, if its refiling was given one.
+pub fn Viewer.reasons(self) -> Rows<Reason> {
+  var given = Refilings.rows().read_only().where("reason <> ''")
+  if @scope is :one_client(_) { given = given.where("false") }
+  """
+    select replacement.id as replacement_id, refiling.reason
+    from {Replacements.rows()} join {given} on refiling.id = replacement.refiling_id
+    """
+}
+
 // A refiling names both sides of a move, so only staff see one, or look things up by one.
 pub fn Viewer.refilings(self) -> Rows<Refilings> {
   if @scope is not :every_client { fail error.forbidden() }

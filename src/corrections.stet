@@ -28,6 +28,7 @@ pub data Correction is Json, Row {
   billed_minutes: Int,
   rate_cents: Int,
   amount_cents: Int,
+  reason: Text?,
 }
 
 pub data Filter is http.Query {
@@ -38,8 +39,12 @@ pub data Filter is http.Query {
 
 // The latest comes first.
 pub fn page(viewer: Viewer, edit tx: Tx, filter: Filter, wanted: PageRequest) -> Page<Correction> {
-  var rows: sql.Rows<Correction> =
-    "select * from {viewer.lines()} where replacement_id is not null and issued_at is not null"
+  var rows: sql.Rows<Correction> = """
+    select line.*, (
+      select given.reason from {viewer.reasons()} given
+      where given.replacement_id = line.replacement_id) as reason
+    from {viewer.lines()} where replacement_id is not null and issued_at is not null
+    """
   if filter.client_id is some(id) { rows = rows.where("client_id = {id}") }
   if filter.invoice_id is some(id) { rows = rows.where("corrects_invoice_id = {id}") }
   if filter.refiling_id is some(id) {

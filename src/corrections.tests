@@ -1,8 +1,9 @@
 import keys
-import server/scenarios
+import server/scenarios { TestClient }
 import ./helpers {
   acme_audit, add_contact, add_entry, bolt_launch, consultant, fake_keys, issue_invoice, move_entry,
-  set_rate, with_server,
+  set_rate, with_server, Job, add_job, add_bookkeeper, explained, refile, move_json, merge_json,
+  rate_json, removal_json, combination_json, as_preview, with_reason,
 }
 
 with scenarios
@@ -53,5 +54,86 @@ test "moving work back credits the correction, and staff can follow each step" {
     ] {
       expect ann.get(path).status() == 403
     }
+  })
+}
+
+// ## Reasons
+
+// Acme has been invoiced 120.00 for entry 1, which is 50 minutes in Audit. The scene gets Audit,
+// Tax, and those who read Acme's corrections.
+fn with_invoiced_audit(scene: fn(Job, Job, List<TestClient>)) {
+  with_server(() => {
+    audit = acme_audit()
+    tax = add_job(audit.client, "Tax", 9000, 6, "nearest")
+    _ = (add_entry(audit, 50, day: "2026-06-04"), issue_invoice(audit.client))
+    scene(audit, tax, [consultant(), add_bookkeeper()])
+  })
+}
+
+fn expect_shown(readers: [TestClient], corrections: [(Int, Text?)]) {
+  for reader in readers { expect explained(reader, 1) == corrections }
+}
+
+test "a move's corrections have its reason, and keep it when the work is moved again" {
+  with_invoiced_audit((audit, tax, readers) => {
+    (first, second) = ("This was tax work", "Audit work after all")
+    _ = refile("/moves", move_json([1], tax.project), first)
+    expect_shown(readers, [(-12_000, first), (7200, first)])
+
+    _ = refile("/moves", move_json([2], audit.project), second)
+    expect_shown(readers, [(-12_000, first), (7200, first), (-7200, second), (12_000, second)])
+  })
+}
+
+test "a change of rate gives its reason, and a removal that has none gives none" {
+  with_invoiced_audit((audit, _, readers) => {
+    (agreed, removal) = ("Rate agreed on 3 July", removal_json(audit, "2026-06-01"))
+    _ = refile("/rate-changes", rate_json(audit, 15_000, "2026-06-01"), agreed)
+    expect consultant().post("/rate-removals", removal).status() == 201
+    expect_shown(readers, [(-12_000, agreed), (15_000, agreed), (-15_000, none), (12_000, none)])
+  })
+}
+
+test "a split gives its reason to each part, and an empty reason is left out" {
+  with_invoiced_audit((audit, _, readers) => {
+    split = `{"entry_id":1,"parts":[{"minutes":20,"notes":""},{"minutes":30,"notes":""}]}`
+    why = "Two meetings"
+    _ = refile("/splits", split, why)
+    _ = refile("/combinations", combination_json([2, 3], audit, ""), "")
+    expect_shown(readers, [
+      (-12_000, why),
+      (6000, why),
+      (6000, why),
+      (-6000, none),
+      (-6000, none),
+      (12_000, none),
+    ])
+  })
+}
+
+test "a merge's reason is on its corrections, and on no entry, invoice or preview" {
+  with_invoiced_audit((audit, tax, readers) => {
+    (why, merge) = ("One engagement now", merge_json(audit.project, tax.project))
+    (_, invoice) = (add_entry(audit, 20), consultant().get("/invoices/1").body)
+    expect consultant().post("/merges", as_preview(with_reason(merge, why))).body
+      == consultant().post("/merges", as_preview(merge)).body
+
+    _ = refile("/merges", merge, why)
+    expect_shown(readers, [(-12_000, why), (7200, why)])
+    for reader in readers {
+      entries = reader.get("/entries")
+      expect entries.int_at("items.size") == 2 and not entries.contains("reason")
+      expect reader.get("/invoices/1").body == invoice
+    }
+  })
+}
+
+test "a reason is shown as it was typed, up to 4,000 characters" {
+  typed = each(" ", " \"Tax\",\n<b>not</b> audit\\ ", "監".repeat(4000))
+  with_invoiced_audit((_, tax, readers) => {
+    move = move_json([1], tax.project)
+    expect consultant().post("/moves", with_reason(move, "x".repeat(4001))).status() == 400
+    _ = refile("/moves", move, typed)
+    expect_shown(readers, [(-12_000, typed), (7200, typed)])
   })
 }

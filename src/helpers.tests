@@ -117,6 +117,28 @@ pub fn removal_json(job: Job, day: Str) -> Text {
 
 pub fn as_preview(request: Str) -> Text { "\{\"preview\":true,{request[1..]}" }
 
+pub fn with_reason(request: Str, reason: Str) -> Text {
+  "\{\"reason\":{json.quote(reason)},{request[1..]}"
+}
+
+// Returns the refiling.
+pub fn refile(path: Str, request: Str, reason: Str) -> Reply {
+  refiled = consultant().post(path, with_reason(request, reason))
+  expect refiled.status() == 201
+  refiled
+}
+
+// The amount and reason of each correction that the reader is shown for a client, from the
+// earliest. The list and the statement have to agree.
+pub fn explained(reader: TestClient, client_id: Int) -> List<(Int, Text?)> {
+  items = reader.get("/corrections?client_id={client_id}").json_at("items")
+  expect reader.get("/statement?client_id={client_id}").json_at("corrections.items") == items
+  expect not items.contains(`"reason":null`)
+  json.decode<List<Explained>>(items).reversed().map(item => (item.amount_cents, item.reason))
+}
+
+data Explained is json.Json { amount_cents: Int, reason: Text? }
+
 // Each client's id, credit, charge and change in open work.
 pub fn preview(path: Str, request: Str) -> List<(Int, Int, Int, Int)> {
   reply = consultant().post(path, as_preview(request))
