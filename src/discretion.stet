@@ -47,9 +47,35 @@ fn refuse_names(drafts: [Draft], clients: [Named]) {
   }
 }
 
+// ## Searching
+
+// Words that don't tell which client is meant.
+const common_words: Str = "an and at by co for gmbh in inc llc llp ltd of on plc the to"
+
+// Finds the whole name, or a word of it that may stand for it, as Dune does for Dune Holdings.
+pub fn has_part_of_name(text: [Char], name: Str) -> Bool {
+  whole = folded_name(name)
+  has_name(text, whole) or whole.split_where(c => c.is_space()).any(word => {
+    word.size > 1
+      and not common_words.words().any(common => common.char_list() == word)
+      and has_name(text, word)
+  })
+}
+
+// Longer notes are known by how they begin, so one more character than this is enough to search by.
+pub const opening_size = 40
+
+pub fn has_notes(text: [Char], notes: Str) -> Bool {
+  opening = folded_name(notes.first_chars(opening_size + 1))
+  if notes.char_count() <= opening_size { return has_name(text, opening) }
+
+  // The last character may have been cut off from its marks.
+  has_name(text, opening.first_items(max(opening.size - 1, 0)), may_go_on: true)
+}
+
 // Letters and digits lose their case, accents and width. Signs stay as they are, or the ™ after a
 // name would become two more of its letters.
-fn folded(text: Str) -> List<Char> {
+pub fn folded(text: Str) -> List<Char> {
   var plain = ""
   for c in text.chars {
     if Int(c) < 0x80 or is_sign(c) {
@@ -73,14 +99,14 @@ fn folded_name(name: Str) -> List<Char> {
 }
 
 // Signs in the text are passed over, but spaces only between the name's words. A name doesn't count
-// as part of a longer word.
-fn has_name(text: [Char], name: [Char]) -> Bool {
+// as part of a longer word, unless its last word `may_go_on`.
+fn has_name(text: [Char], name: [Char], may_go_on: Bool = false) -> Bool {
   first = name.first_where(c => not c.is_space()) else return false
   for start, c in text {
     if c == first
         and not is_inside_word(text, start)
         and end_of_name(text, start, name) is some(end)
-        and not is_inside_word(text, end) {
+        and (may_go_on or not is_inside_word(text, end)) {
       return true
     }
   }

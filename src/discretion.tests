@@ -124,6 +124,40 @@ test "separate words aren't joined to make a name" {
   expect not mentions("Acme Holdings", "Acme Holdings Ltd")
 }
 
+fn hints_at(reason: Str, name: Str) -> Bool { has_part_of_name(folded(reason), name) }
+
+test hints_at {
+  "This was dune's", "Dune Holdings Ltd"      => true
+  "For DuneHoldings", "Dune Holdings"         => true
+  "Leeds work", "The University of Leeds"     => true
+  "The end of Acme Ltd", "The Bank of O, Ltd" => false
+  "A call", "Plan A"                          => false
+  "For A&M", "A&M"                            => true
+  "For The Co", "The Co"                      => true
+  "Bolted on", "Bolt Works"                   => false
+}
+
+fn quotes(reason: Str, notes: Str) -> Bool { has_notes(folded(reason), notes) }
+
+test quotes {
+  "It was the SECRET merger call", "Secret merger." => true
+  "It was a merger", "Secret merger"                => false
+  "Called back", "Call"                             => false
+  "Anything", ""                                    => false
+}
+
+test "long notes are found by how they begin, wherever that ends" {
+  notes = "Talked through the takeover of the firm next door, and its price"
+  padded = "{"x".repeat(each(0..12))} {notes}"
+  expect quotes("See: {padded}", padded) and quotes("See: {padded.first_chars(40)}", padded)
+  expect not quotes("See: {padded.first_chars(38)}", padded)
+}
+
+test "any notes that begin with a letter are found as they're stored" (rest: Text, times: u8) {
+  notes = "N{rest.repeat(1 + Int(times) % 8)}"
+  expect quotes("See {notes} (call)", notes)
+}
+
 test "a no-break space doesn't get a name past a move" {
   with_server(() => {
     audit = add_job(add_client("Acme Holdings Ltd"), "Audit", 12_000, 15, "up")
