@@ -37,7 +37,7 @@
 - Staff see every correction's reason, even in a client's statement. No refiling is refused for what its reason says. A client's corrections just have no `reason` if it has any of these:
   - The name of a client who has been on the other side of any of their refilings, as it's spelled now or on an invoice. One word of it is enough, other than a single letter or a word such as "the" or "Ltd".
   - That client's notes.
-  - The notes of an entry in this refiling or one that led to it, if the entry is another client's or crossed between clients. Notes count if they're quoted whole, or for their first 40 characters.
+  - If any of this refiling's work has ever crossed between clients, the notes of any entry of the others, or the client's own old notes on work that crossed. Notes count if they're quoted whole, or for their first 40 characters.
 - Who sees a reason is decided once, when it's saved, or for older refilings when the books are opened. Later names, notes and moves don't change it. Reasons aren't searched for project or category names.
 - Only notes that are written during or after a refiling, on its entries, are checked for names. A client's own project names, category names and earlier notes aren't. So work that's moved from Acme to Bolt's project "Acme rollout" shows that name on Bolt's correction, for good.
 - There's no list of a client's short or former names. New notes can say "Dune" for Dune Holdings, or repeat the old notes.

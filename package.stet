@@ -11,3 +11,6 @@ limits src/main.stet
 
   // Every refiling goes through refilings.save, which has the claims about what's saved.
   only src/refilings may use src/access.refilings, src/access.replacements
+
+  // A screener sees all clients' rows, only to decide who may read a reason.
+  only src/reasons may use src/access.Screener.unscreened

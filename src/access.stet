@@ -197,6 +197,27 @@ pub fn lines(_: Editor) -> Writable<Lines, Everyone> { Lines.rows() }
 pub fn refilings(_: Editor) -> Writable<Refilings, Everyone> { Refilings.rows() }
 pub fn replacements(_: Editor) -> Writable<Replacements, Everyone> { Replacements.rows() }
 
+// ## What decides who reads a reason
+
+// It reads every client's names and notes, and changes only a refiling that it hasn't yet decided
+// on.
+pub check Screener {}
+
+pub fn Editor.screener(self) -> Screener { Screener {} }
+
+pub fn Screener.clients(self) -> Rows<Clients> { Clients.rows().read_only() }
+pub fn Screener.entries(self) -> Rows<Entries> { Entries.rows().read_only() }
+pub fn Screener.invoices(self) -> Rows<Invoices> { Invoices.rows().read_only() }
+pub fn Screener.lines(self) -> Rows<Lines> { Lines.rows().read_only() }
+
+pub fn Screener.replacements_of(self, refiling_id: RefilingId) -> Rows<Replacements> {
+  Replacements.rows().read_only().where("refiling_id = {refiling_id}")
+}
+
+pub fn Screener.unscreened(self) -> Writable<Refilings, Everyone> {
+  Refilings.rows().where("reason <> '' and reason_reader_ids is null")
+}
+
 // ## What staff and clients see
 
 type Scope = every_client | one_client(ClientId)
@@ -259,10 +280,11 @@ pub fn Viewer.entries(self) -> Rows<Entries> {
 
 pub data Reason is Row { replacement_id: Int, reason: Text }
 
-// The reason for each replacement's corrections, if its refiling was given one.
+// The reason for each replacement's corrections, if its refiling was given one. A client gets only
+// those that reasons.stet has found fit for them.
 pub fn Viewer.reasons(self) -> Rows<Reason> {
   var given = Refilings.rows().read_only().where("reason <> ''")
-  if @scope is :one_client(_) { given = given.where("false") }
+  if @scope is :one_client(id) { given = given.where("{id} = any(reason_reader_ids)") }
   """
     select replacement.id as replacement_id, refiling.reason
     from {Replacements.rows()} join {given} on refiling.id = replacement.refiling_id

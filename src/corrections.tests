@@ -60,13 +60,13 @@ test "moving work back credits the correction, and staff can follow each step" {
 // ## Reasons
 
 // Acme has been invoiced 120.00 for entry 1, which is 50 minutes in Audit. The scene gets Audit,
-// Tax, and those who read Acme's corrections.
+// Tax, and those who read Acme's corrections: Acme first, and then staff.
 fn with_invoiced_audit(scene: fn(Job, Job, List<TestClient>)) {
   with_server(() => {
     audit = acme_audit()
     tax = add_job(audit.client, "Tax", 9000, 6, "nearest")
     _ = (add_entry(audit, 50, day: "2026-06-04"), issue_invoice(audit.client))
-    scene(audit, tax, [consultant(), add_bookkeeper()])
+    scene(audit, tax, [add_contact("ann", audit.client), consultant(), add_bookkeeper()])
   })
 }
 
@@ -79,6 +79,7 @@ test "a move's corrections have its reason, and keep it when the work is moved a
     (first, second) = ("This was tax work", "Audit work after all")
     _ = refile("/moves", move_json([1], tax.project), first)
     expect_shown(readers, [(-12_000, first), (7200, first)])
+    expect readers[0].get("/refilings").status() == 403
 
     _ = refile("/moves", move_json([2], audit.project), second)
     expect_shown(readers, [(-12_000, first), (7200, first), (-7200, second), (12_000, second)])

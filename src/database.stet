@@ -284,5 +284,16 @@ pub Migrations is db.Schema {
           primary key (category_id, starts_on))
         """,
     ).block_rollback(),
+
+    // The clients who may read a refiling's reason. It's null until that has been decided.
+    db.step("add_reason_readers", "alter table refiling add reason_reader_ids bigint[]")
+      .ignorable(),
+    db.step(
+      "index_crossed_entries",
+      """
+        create index concurrently if not exists entry_that_crossed on entry (id)
+        where cardinality(involved_client_ids) > 1
+        """,
+    ),
   ]
 }

@@ -1,6 +1,6 @@
 // Saves or previews a refiling, and shows it to staff. A refiling is one request, which has a
 // replacement for each group of entries that it changes. It names both sides of a move, so no
-// client may see it.
+// client may see it, apart from a reason that reasons.stet allows.
 import error
 import format
 import json { Json }
@@ -14,6 +14,7 @@ import ./discretion { Draft }
 import ./fields { Paging }
 import ./postings { CorrectionRow, EntryRow, Posting, Stamp }
 import ./previews { Preview }
+import ./reasons
 import ./replacing { Outcome, Refusal, Step }
 
 pub fn add_routes(edit router: access.Router) {
@@ -215,6 +216,10 @@ pub fn submit(
 
   retire(editor, edit tx, steps, replacement_ids)
   insert(editor, edit tx, postings.post_all(outcomes, stamps, entry_ids))
+  if not reason.is_empty() {
+    reasons.screen(editor.screener(), edit tx, summary.id, reason)
+  }
+
   :saved(find(editor.viewer(), edit tx, summary.id))
 }
 
