@@ -204,6 +204,7 @@ pub fn replacements(_: Editor) -> Writable<Replacements, Everyone> { Replacement
 pub check Screener {}
 
 pub fn Editor.screener(self) -> Screener { Screener {} }
+pub fn screener_at_start() -> Screener { Screener {} }
 
 pub fn Screener.clients(self) -> Rows<Clients> { Clients.rows().read_only() }
 pub fn Screener.entries(self) -> Rows<Entries> { Entries.rows().read_only() }

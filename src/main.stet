@@ -18,6 +18,7 @@ import ./invoices
 import ./privacy
 import ./projects
 import ./rates
+import ./reasons
 import ./refile
 import ./refilings
 import ./statements
@@ -60,6 +61,7 @@ pub fn main() {
   // Changes to the books take turns, by the lock that an access.Editor holds.
   var opened = db.open_from_settings(db.all_read_committed())
   opened.migrate<database.Migrations>()
+  with Db = opened { reasons.screen_older() }
 
   // Up to four cores serve requests. They share what's created above, and the database's
   // connections.

@@ -44,10 +44,28 @@ fn readers_of(
 
 // Call this once the refiling's entries and corrections have been saved.
 pub fn screen(screener: Screener, edit tx: Tx, id: RefilingId, reason: Str) {
-  all_sides = tx.all<Sides>("""
-    select distinct involved_client_ids as client_ids from {screener.entries()}
-    where cardinality(involved_client_ids) > 1
-    """)
+  decide(screener, edit tx, id, reason, find_sides(screener, edit tx))
+}
+
+// Screens the refilings that an older build saved. Each is committed by itself, so a start that's
+// cut short loses nothing.
+pub fn screen_older() {
+  screener = access.screener_at_start()
+  ids = db.all<RefilingId>("select id from {screener.unscreened()} order by id")
+  if ids.is_empty() { return }
+
+  all_sides = db.snapshot(tx => find_sides(screener, edit tx))
+  for id in ids {
+    db.transaction(tx => {
+      // Another copy of the server may have got there first.
+      reason =
+        tx.one<Text>("select reason from {screener.unscreened()} where id = {id}") else return
+      decide(screener, edit tx, id, reason, all_sides)
+    })
+  }
+}
+
+fn decide(screener: Screener, edit tx: Tx, id: RefilingId, reason: Str, all_sides: [Sides]) {
   corrected = tx.all<ClientId>("""
     select distinct client_id from {screener.lines()}
     where replacement_id in (select id from {screener.replacements_of(id)})
@@ -66,6 +84,13 @@ pub fn screen(screener: Screener, edit tx: Tx, id: RefilingId, reason: Str) {
   tx.execute(
     "update {screener.unscreened()} set reason_reader_ids = {readers}::bigint[] where id = {id}"
   )
+}
+
+fn find_sides(screener: Screener, edit tx: Tx) -> List<Sides> {
+  tx.all<Sides>("""
+    select distinct involved_client_ids as client_ids from {screener.entries()}
+    where cardinality(involved_client_ids) > 1
+    """)
 }
 
 fn find_parties(screener: Screener, edit tx: Tx, ids: [ClientId]) -> List<Party> {
