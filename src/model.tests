@@ -5,7 +5,7 @@ import keys
 import server/scenarios { Reply, TestClient }
 import ./helpers {
   add_category, add_client, add_contact, add_project, as_preview, consultant, fake_keys, preview,
-  with_server,
+  with_reason, with_server,
 }
 
 with scenarios
@@ -110,7 +110,7 @@ fn Filed.cents(self) -> Int {
 fn date(day: Int) -> Text { "2027-02-0{day}" }
 
 // A credit's sign is -1, and a charge's is 1.
-data Correction { filed: Filed, sign: Int }
+data Correction { filed: Filed, sign: Int, reason: Text }
 
 data Model {
   entries: List<Filed> = [],  // By day, and then by id.
@@ -121,10 +121,16 @@ data Model {
   merged: List<Project> = [],
   invoices: List<Text> = [],  // Each as it was first sent.
   corrections: List<Correction> = [],
+  asked: Int = 0,                                 // How many refilings have been asked for.
   previewed: List<(Int, Int, Int, Int)>? = none,  // The server's preview of the latest action.
 }
 
 fn Model.pick(self, pick: Pick) -> Filed? { @entries.get(pick % max(@entries.size, 1)) }
+
+// The latest refiling's. Each has its own, apart from every third, which has none.
+fn Model.reason(self) -> Text {
+  if @asked % 3 == 0 { "" } else { "Reason {@asked}" }
+}
 
 fn Model.rate_on(self, category: Category, day: Int) -> Int {
   @rates.get((category, day)) else @rate_on(category, day - 1)
@@ -147,12 +153,16 @@ fn Model.next(
 fn Model.file(edit self, filed: Filed) {
   @entries.push(filed)
   @entries.sort_by(each => each.day)
-  if filed.is_billed { @corrections.push(Correction { filed, sign: 1 }) }
+  if filed.is_billed {
+    @corrections.push(Correction { filed, sign: 1, reason: @reason() })
+  }
 }
 
 fn Model.retire(edit self, gone: Filed) {
   @entries.retain(filed => filed.id != gone.id)
-  if gone.is_billed { @corrections.push(Correction { filed: gone, sign: -1 }) }
+  if gone.is_billed {
+    @corrections.push(Correction { filed: gone, sign: -1, reason: @reason() })
+  }
 }
 
 fn Model.replace(edit self, olds: [Filed], parts: [(Category, Int, Text)]) {
@@ -194,8 +204,10 @@ fn is_done(path: Str, request: Str, is_allowed: Bool) -> Bool {
   is_allowed
 }
 
-// Like `is_done`, but it asks for a preview first.
-fn Model.is_refiled(edit self, path: Str, request: Str, is_allowed: Bool) -> Bool {
+// Like `is_done`, but it gives a reason, and asks for a preview first.
+fn Model.is_refiled(edit self, path: Str, unexplained: Str, is_allowed: Bool) -> Bool {
+  @asked += 1
+  request = with_reason(unexplained, @reason())
   if is_allowed {
     @previewed = preview(path, request)
   } else {
@@ -380,8 +392,10 @@ fn Model.compare(self, client: Int, statement: Reply) {
   for at, correction in corrections {
     item = "corrections.items.{at}"
     compare_line(statement, item, correction.filed, correction.sign)
-    corrected = json.parse(statement.json_at(item)).at("corrects_invoice_id").opt_int()
-    expect corrected == correction.filed.invoice_id
+    shown = json.parse(statement.json_at(item))
+    expect shown.at("corrects_invoice_id").opt_int() == correction.filed.invoice_id
+    expect shown.at("reason").opt_text()
+      == if correction.reason.is_empty() { none } else { some(correction.reason) }
   }
 
   // Whatever has happened, a client has been billed for just the billed work that's now theirs.
