@@ -14,6 +14,7 @@ ENTRIES = int(os.environ.get("ENTRIES", 5000))
 RATES = int(os.environ.get("RATES", 500))
 TOKEN = "the-consultant's-token-for-this-script"
 PORT = int(os.environ["PORT"])
+REASON = ("Considered, and filed anew. " * 143)[:4000]
 
 
 def call(method, path, body=None, token=TOKEN):
@@ -36,7 +37,8 @@ def timed(method, path, body=None, token=TOKEN):
 
 
 def refile(path, body):
-    """Previews a refiling, and then makes it."""
+    """Previews a refiling, and then makes it, with the longest reason that there can be."""
+    body = {**body, "reason": REASON}
     clients = timed("POST", path, {**body, "preview": True})["clients"]
     refiling = timed("POST", path, body)
     for name in ["credited_cents", "charged_cents"]:
@@ -132,6 +134,8 @@ def check_large_books():
         page, seen = statement[name], []
         while True:
             assert "Confidential" not in str(page) and "Acme" not in str(page)
+            if name == "corrections":
+                assert all(item["reason"] == REASON for item in page["items"])
             seen += [item["id"] for item in page["items"]]
             if not page.get("next"):
                 break
@@ -154,6 +158,11 @@ def check_large_books():
     at_bolt, at_cove = totals(bolt), totals(cove)
     assert (at_bolt["minutes"], at_bolt["billed_cents"]) == (999, 100 * 999)
     assert (at_cove["minutes"], at_cove["billed_cents"]) == (minutes - 999, 300 * (minutes - 999))
+
+    # The notes that this reason quotes are one among all of Acme's, several refilings ago.
+    change = {"category_id": bolt_advice, "rate_cents": 1, "starts_on": "2027-01-01"}
+    timed("POST", "/rate-changes", {**change, "reason": f"See {notes[-1]}"})
+    assert "reason" not in timed("GET", "/corrections", token=token)["items"][0]
 
 
 with open("server.log", "w") as log:
