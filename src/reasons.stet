@@ -16,6 +16,10 @@ data EntryNotes is Row { client_id: ClientId, opening: Text, has_crossed: Bool }
 // Clients who have all been involved in one refiling.
 data Sides is Row { client_ids: List<ClientId> }
 
+spec fn shares_refiling(all_sides: [Sides], a: ClientId, b: ClientId) -> Bool {
+  any sides in all_sides { sides.client_ids.has(a) and sides.client_ids.has(b) }
+}
+
 fn are_opposite(all_sides: [Sides], reader: ClientId, other: ClientId) -> Bool {
   reader != other
     and all_sides.any(sides => sides.client_ids.has(reader) and sides.client_ids.has(other))
@@ -33,6 +37,39 @@ fn readers_of(
   parties: [Party],
   notes: [EntryNotes],
 ) -> List<ClientId> {
+  // No reader finds the name or notes of a client who has shared a refiling with them.
+  claim every reader in result {
+    every party in parties {
+      if party.id != reader and shares_refiling(all_sides, reader, party.id) {
+        not has_notes(discretion.folded(reason), party.notes)
+          and every name in party.names { not has_part_of_name(discretion.folded(reason), name) }
+      }
+    }
+  }
+
+  // The only entries' notes that a reader finds are their own, and never crossed.
+  claim every reader in result {
+    every entry in notes {
+      if has_notes(discretion.folded(reason), entry.opening) {
+        entry.client_id == reader and not entry.has_crossed
+      }
+    }
+  }
+
+  // Nobody is left out for any other cause.
+  claim every reader in corrected {
+    result.has(reader)
+      or (any party in parties {
+        party.id != reader
+          and shares_refiling(all_sides, reader, party.id)
+          and is_mentioned(discretion.folded(reason), party)
+      })
+      or any entry in notes {
+        (entry.client_id != reader or entry.has_crossed)
+          and has_notes(discretion.folded(reason), entry.opening)
+      }
+  }
+
   text = discretion.folded(reason)
   mentioned = parties.filter(party => is_mentioned(text, party))
   quoted = notes.filter(entry => has_notes(text, entry.opening))

@@ -169,6 +169,10 @@ pub fn submit(
     }
   }
 
+  // A reason that's saved is screened as it was typed, once the corrections are there.
+  claim before reasons.screen(_, _, _, screened) { screened == reason and insert returned _ }
+  claim if succeeds and not is_preview and not reason.is_empty() { reasons.screen returned _ }
+
   outcomes = outcomes_of(steps)
   involved = replacing.involved_clients(steps)
   drafts = drafts_in(steps)
