@@ -4,7 +4,7 @@ import server/scenarios
 import ./helpers {
   Job, acme_audit, add_bookkeeper, add_client, add_entry, bolt_launch, combination_json, consultant,
   created_id, entry_json, fake_keys, halves_json, keep_the_turn, merge_json, move_json, rate_json,
-  removal_json, set_rate, with_server, with_token,
+  removal_json, set_rate, with_server, with_token, every_write, prepare_every_write,
 }
 
 with scenarios
@@ -61,42 +61,12 @@ test "an invoice that's waiting its turn isn't issued once its sender's token ha
   })
 }
 
-// A valid request for each route that writes, on the books of the next test.
-fn every_write() -> List<(Text, Text, Text)> {
-  audit = Job { client: 1, project: 1, advice: 1, travel: 2 }
-  [
-    ("POST", "/accounts", `{"name":"Me again","role":"consultant"}`),
-    ("POST", "/accounts/2/token", "\{}"),
-    ("DELETE", "/accounts/3/token", "\{}"),
-    ("POST", "/clients", `{"name":"Cove"}`),
-    ("PATCH", "/clients/1", `{"name":"Apex"}`),
-    ("POST", "/projects", `{"client_id":1,"name":"Tax"}`),
-    ("PATCH", "/projects/1", `{"name":"Tax"}`),
-    ("POST", "/projects/1/categories", `{"name":"Filing","rate_cents":1}`),
-    ("PATCH", "/categories/1", `{"name":"Counsel"}`),
-    ("POST", "/rate-changes", rate_json(audit, 1, "2027-01-01")),
-    ("POST", "/rate-removals", removal_json(audit, "2026-07-01")),
-    ("POST", "/entries", entry_json(audit, 5)),
-    ("PATCH", "/entries/1", `{"notes":"Call"}`),
-    ("DELETE", "/entries/1", "\{}"),
-    ("POST", "/invoices", `{"client_id":1}`),
-    ("POST", "/moves", move_json([1], 2)),
-    ("POST", "/splits", halves_json(1, 50, [(audit, ""), (audit, "")])),
-    ("POST", "/combinations", combination_json([1, 2], audit, "")),
-    ("POST", "/merges", merge_json(1, 2)),
-  ]
-}
-
 test "no write that's under way is saved once its token has been ended or replaced" {
   set_time_limit(5m)
   (method, path, body) = each(every_write())
   fate = each("DELETE", "POST", "kept")
   with_server(() => {
-    _ = created_id(consultant().post("/accounts", `{"name":"Partner","role":"consultant"}`))
-    partner = with_token("partner", consultant().post("/accounts/2/token", "").text_at("token"))
-    (audit, _, _) = (acme_audit(), bolt_launch(), add_bookkeeper())
-    _ = (set_rate(audit, 15_000, "2026-07-01"), add_entry(audit, 50), add_entry(audit, 10))
-
+    partner = prepare_every_write()
     (reply, _) = tasks.all(
       () => partner.with_slow_body(400ms).call(method, path, body),
       () => {

@@ -217,3 +217,38 @@ pub fn combination_json(entry_ids: [Int], job: Job, notes: Str) -> Text {
     .put("notes", notes)
     .finish()
 }
+
+// Returns a second consultant, whose account is 2.
+pub fn prepare_every_write() -> TestClient {
+  _ = created_id(consultant().post("/accounts", `{"name":"Partner","role":"consultant"}`))
+  partner = with_token("partner", consultant().post("/accounts/2/token", "").text_at("token"))
+  (audit, _, _) = (acme_audit(), bolt_launch(), add_bookkeeper())
+  _ = (set_rate(audit, 15_000, "2026-07-01"), add_entry(audit, 50), add_entry(audit, 10))
+  partner
+}
+
+// A valid request for each route that writes, after `prepare_every_write`.
+pub fn every_write() -> List<(Text, Text, Text)> {
+  audit = Job { client: 1, project: 1, advice: 1, travel: 2 }
+  [
+    ("POST", "/accounts", `{"name":"Me again","role":"consultant"}`),
+    ("POST", "/accounts/2/token", "\{}"),
+    ("DELETE", "/accounts/3/token", "\{}"),
+    ("POST", "/clients", `{"name":"Cove"}`),
+    ("PATCH", "/clients/1", `{"name":"Apex"}`),
+    ("POST", "/projects", `{"client_id":1,"name":"Tax"}`),
+    ("PATCH", "/projects/1", `{"name":"Tax"}`),
+    ("POST", "/projects/1/categories", `{"name":"Filing","rate_cents":1}`),
+    ("PATCH", "/categories/1", `{"name":"Counsel"}`),
+    ("POST", "/rate-changes", rate_json(audit, 1, "2027-01-01")),
+    ("POST", "/rate-removals", removal_json(audit, "2026-07-01")),
+    ("POST", "/entries", entry_json(audit, 5)),
+    ("PATCH", "/entries/1", `{"notes":"Call"}`),
+    ("DELETE", "/entries/1", "\{}"),
+    ("POST", "/invoices", `{"client_id":1}`),
+    ("POST", "/moves", move_json([1], 2)),
+    ("POST", "/splits", halves_json(1, 50, [(audit, ""), (audit, "")])),
+    ("POST", "/combinations", combination_json([1, 2], audit, "")),
+    ("POST", "/merges", merge_json(1, 2)),
+  ]
+}

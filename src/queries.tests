@@ -1,9 +1,10 @@
 // What's put after the ? in an address.
 import keys
 import server/scenarios
+import server/test_db
 import ./helpers {
   acme_audit, add_entry, bolt_launch, consultant, fake_keys, issue_invoice, move_json, rate_json,
-  with_server,
+  with_server, every_write, prepare_every_write,
 }
 
 with scenarios
@@ -32,5 +33,56 @@ test "a misspelled or empty filter doesn't list every client's rows" {
     }
 
     expect consultant().get("/entries?client_id=1&limit=1").int_at("items.size") == 1
+  })
+}
+
+test "each route that writes refuses any parameter, and saves nothing" {
+  with_server(() => {
+    partner = prepare_every_write()
+    routes = scenarios.served_routes()
+    expect every_write().size == routes.count(((method, _)) => method != "GET")
+
+    earlier = test_db.read_rows()
+    for (method, path, body) in every_write() {
+      for query in ["preview=true", "preview", "client_id=", "limit=1", "=1", "&%ff"] {
+        expect partner.call(method, "{path}?{query}", body).status() == 400
+      }
+    }
+
+    expect test_db.read_rows() == earlier
+  })
+}
+
+// README.md's table. Any other list takes just a page.
+table parameters_of(route: Str) -> Str {
+  "/statement"               => "client_id"
+  "/entries"                 => "after limit client_id project_id refiling_id status since through"
+  "/corrections"             => "after limit client_id invoice_id refiling_id"
+  "/invoices" or "/projects" => "after limit client_id"
+  "/refilings"               => "after limit entry_id"
+  else                       => "after limit"
+}
+
+test "each list and the statement takes just its own parameters, and no empty filter" {
+  good = "client_id=1 project_id=1 refiling_id=1 invoice_id=1 entry_id=1 status=open limit=1 "
+    + "since=2026-01-01 through=2026-01-01 after= client=1 Client_id=1 id=1 preview=true =1"
+  with_server(() => {
+    staff = prepare_every_write()
+    for (method, route) in scenarios.served_routes() {
+      if method != "GET" or route.ends_with(":id") or route == "/healthz" { continue }
+
+      for parameter in good.words() {
+        (name, _) = parameter.cut('=')
+        whose = if route == "/statement" and name != "client_id" { "client_id=1&" } else { "" }
+        start = "{route.replace(":id", "1")}?{whose}"
+        is_taken = parameters_of(route).words().has(name)
+        expect staff.get("{start}{parameter}").status() == if is_taken { 200 } else { 400 }
+        if name is "after" | "limit" | "" { continue }
+
+        for empty in ["", "=", "=%20", "=&{parameter}"] {
+          expect staff.get("{start}{name}{empty}").status() == 400
+        }
+      }
+    }
   })
 }
