@@ -23,6 +23,7 @@
 - A merged project's rates can be listed, but not changed or removed.
 - Rounding has no dates. A change to it applies to work that's recorded or moved afterward, and entries that exist keep their price.
 - In books from before rates had dates, each category's rate became its first, and nothing was repriced.
+- `after` and `limit` aren't filters, so an empty `after` asks for the first page. A statement takes neither. A read of one row, such as `GET /entries/1`, ignores its query string.
 - A preview waits its turn like a change, and reserves nothing. If the books change before the real request, its figures may too.
 - A part of a split that stays in its category keeps the entry's old rate and rounding. So does a combination, if all of its entries were in that category on the same terms.
 - Each part of a split is rounded by itself, so the billed time may change: 30 minutes in three parts, rounded up to 15, bill as 45.

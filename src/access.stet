@@ -12,6 +12,7 @@ import server/row
 import server/row_ids { Id }
 import server/tables
 import server/verbs
+import ./queries
 
 // ## Callers
 
@@ -159,6 +160,8 @@ pub Keyholder is verbs.Caller<Bearer> {
   checks = ["consultant"]
   role = Int(Role.consultant)
 
+  fn enter(_by: http.SignedIn<Bearer>, request: http.Request) { queries.refuse_any(request) }
+
   fn admit(take by: http.SignedIn<Bearer>, _given: (), edit tx: db.Tx) -> Keyholder {
     by.id.hold_token(edit tx)
     Keyholder {}
@@ -179,6 +182,8 @@ pub check Editor { pub readonly account_id: Int }
 
 pub Editor is verbs.Caller<Bearer> {
   checks = ["staff"]
+
+  fn enter(_by: Staff, request: http.Request) { queries.refuse_any(request) }
 
   fn admit(take by: Staff, _given: (), edit tx: db.Tx) -> Editor {
     _ = row.required(tx.one<Int>("select id from {Turn.rows()} where id = 1 for update"))

@@ -10,6 +10,7 @@ import server/row
 import server/verbs { Verbs }
 import ./access { AccountId, ClientId, Consultant, Keyholder, Role }
 import ./fields { Name, Paging }
+import ./queries { NoFilter, OnlyPaged }
 
 pub fn add_routes(edit router: access.Router) {
   router.change("POST /accounts", create)
@@ -43,7 +44,7 @@ fn create(keyholder: Keyholder, edit tx: Tx, new: NewAccount) -> Created<Account
     """)))
 }
 
-fn list(consultant: Consultant, paging: Paging) -> Page<Account> {
+fn list(consultant: Consultant, paging: Paging, _: OnlyPaged<NoFilter>) -> Page<Account> {
   db.page<Account>(access.accounts_to_list(consultant), "id", paging.page())
 }
 

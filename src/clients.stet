@@ -8,6 +8,7 @@ import server/row
 import server/verbs { Verbs }
 import ./access { ClientId, Editor, Staff }
 import ./fields { Name, Notes, Paging }
+import ./queries { NoFilter, OnlyPaged }
 
 pub fn add_routes(edit router: access.Router) {
   router.change("POST /clients", create)
@@ -26,7 +27,7 @@ fn create(editor: Editor, edit tx: Tx, new: NewClient) -> Created<Client> {
     """)))
 }
 
-fn list(staff: Staff, paging: Paging) -> Page<Client> {
+fn list(staff: Staff, paging: Paging, _: OnlyPaged<NoFilter>) -> Page<Client> {
   db.page<Client>(access.as_viewer(staff).clients(), "id", paging.page())
 }
 

@@ -8,6 +8,7 @@ import server/verbs { Verbs }
 import ./access { ClientId, EntryId, InvoiceId, LineId, RefilingId, Viewer }
 import ./books { CorrectionKind }
 import ./fields { Paging }
+import ./queries { OnlyPaged }
 
 pub fn add_routes(edit router: access.Router) { router.query("GET /corrections", list) }
 
@@ -54,6 +55,12 @@ pub fn page(viewer: Viewer, edit tx: Tx, filter: Filter, wanted: PageRequest) ->
   tx.page<Correction>(rows, "id desc", wanted)
 }
 
-fn list(viewer: Viewer, edit tx: Tx, filter: Filter, paging: Paging) -> Page<Correction> {
+fn list(
+  viewer: Viewer,
+  edit tx: Tx,
+  filter: Filter,
+  paging: Paging,
+  _: OnlyPaged<Filter>,
+) -> Page<Correction> {
   page(viewer, edit tx, filter, paging.page())
 }

@@ -14,6 +14,7 @@ import ./discretion { Draft }
 import ./fields { Day, Notes, Paging }
 import ./places
 import ./pricing { Minutes, Rounding }
+import ./queries { OnlyPaged }
 
 pub fn add_routes(edit router: access.Router) {
   router.change("POST /entries", create)
@@ -85,7 +86,13 @@ pub fn page(viewer: Viewer, edit tx: Tx, filter: Filter, wanted: PageRequest) ->
   tx.page<EntryView>(found, "worked_on desc, id desc", wanted)
 }
 
-fn list(viewer: Viewer, edit tx: Tx, filter: Filter, paging: Paging) -> Page<EntryView> {
+fn list(
+  viewer: Viewer,
+  edit tx: Tx,
+  filter: Filter,
+  paging: Paging,
+  _: OnlyPaged<Filter>,
+) -> Page<EntryView> {
   page(viewer, edit tx, filter, paging.page())
 }
 

@@ -11,6 +11,7 @@ import ./access { ClientId, Editor, EntryId, InvoiceId, LineId, Viewer }
 import ./books { Entry, Item }
 import ./entries
 import ./fields { Day, Paging }
+import ./queries { OnlyPaged }
 
 pub fn add_routes(edit router: access.Router) {
   router.change("POST /invoices", issue)
@@ -58,7 +59,13 @@ pub fn page(
 
 data Filter is http.Query { client_id: ClientId? = none }
 
-fn list(viewer: Viewer, edit tx: Tx, filter: Filter, paging: Paging) -> Page<Invoice> {
+fn list(
+  viewer: Viewer,
+  edit tx: Tx,
+  filter: Filter,
+  paging: Paging,
+  _: OnlyPaged<Filter>,
+) -> Page<Invoice> {
   page(viewer, edit tx, filter.client_id, paging.page())
 }
 

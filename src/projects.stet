@@ -12,6 +12,7 @@ import server/verbs { Verbs }
 import ./access { CategoryId, ClientId, Editor, ProjectId, Staff, Viewer }
 import ./fields { Name, Paging }
 import ./pricing { HourlyRate, Increment, Rounding }
+import ./queries { NoFilter, OnlyPaged }
 
 pub fn add_routes(edit router: access.Router) {
   router.change("POST /projects", create)
@@ -54,7 +55,7 @@ fn create(editor: Editor, edit tx: Tx, new: NewProject) -> Created<Project> {
 
 data Filter is http.Query { client_id: ClientId? = none }
 
-fn list(staff: Staff, filter: Filter, paging: Paging) -> Page<Project> {
+fn list(staff: Staff, filter: Filter, paging: Paging, _: OnlyPaged<Filter>) -> Page<Project> {
   var rows = access.as_viewer(staff).projects()
   if filter.client_id is some(client_id) { rows = rows.where("client_id = {client_id}") }
   db.page<Project>(rows, "id", paging.page())
@@ -111,7 +112,13 @@ fn create_category(
     """)))
 }
 
-fn list_categories(staff: Staff, edit tx: Tx, id: ProjectId, paging: Paging) -> Page<Category> {
+fn list_categories(
+  staff: Staff,
+  edit tx: Tx,
+  id: ProjectId,
+  paging: Paging,
+  _: OnlyPaged<NoFilter>,
+) -> Page<Category> {
   project = error.found(tx.find<Project>(access.as_viewer(staff).projects(), id))
   rows = categories_today(access.as_viewer(staff)).where("project_id = {project.id}")
   tx.page<Category>(rows, "id", paging.page())

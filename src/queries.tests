@@ -3,8 +3,8 @@ import keys
 import server/scenarios
 import server/test_db
 import ./helpers {
-  acme_audit, add_entry, bolt_launch, consultant, fake_keys, issue_invoice, move_json, rate_json,
-  with_server, every_write, prepare_every_write,
+  acme_audit, add_contact, add_entry, bolt_launch, consultant, fake_keys, issue_invoice, move_json,
+  rate_json, with_server, every_write, prepare_every_write,
 }
 
 with scenarios
@@ -50,6 +50,21 @@ test "each route that writes refuses any parameter, and saves nothing" {
     }
 
     expect test_db.read_rows() == earlier
+  })
+}
+
+test "a write's parameter is refused after its caller is, and whatever its key has done" {
+  with_server(() => {
+    (ann, cove) = (add_contact("ann", acme_audit().client), `{"name":"Cove"}`)
+    expect scenarios.anonymous().post("/clients?preview=true", cove).status() == 401
+    expect ann.post("/clients?preview=true", cove).status() == 403
+    expect ann.delete("/accounts/1/token?preview=true").status() == 403
+
+    staff = consultant().with_header("idempotency-key", "k")
+    statuses = ["?preview=true", "?", "?preview=true"].map(
+      query => staff.post("/clients{query}", cove).status()
+    )
+    expect statuses == [400, 201, 400]
   })
 }
 

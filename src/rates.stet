@@ -10,6 +10,7 @@ import ./access { CategoryId, Editor, ProjectId, Staff }
 import ./fields { Day, Notes, Paging }
 import ./places { Destination }
 import ./pricing { HourlyRate }
+import ./queries { NoFilter, OnlyPaged }
 import ./refilings { Answer }
 import ./replacing { Old, Step }
 import ./sources
@@ -24,7 +25,13 @@ pub fn add_routes(edit router: access.Router) {
 data Listed is Row { rate_cents: Int, starts_on: Date?, is_later: Bool = false }
 Listed is Json { skip is_later }
 
-fn list(staff: Staff, edit tx: Tx, id: CategoryId, paging: Paging) -> Page<Listed> {
+fn list(
+  staff: Staff,
+  edit tx: Tx,
+  id: CategoryId,
+  paging: Paging,
+  _: OnlyPaged<NoFilter>,
+) -> Page<Listed> {
   viewer = access.as_viewer(staff)
   _ = error.found(tx.one<CategoryId>("select id from {viewer.categories()} where id = {id}"))
   rows: sql.Rows<Listed> = """

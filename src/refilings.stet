@@ -14,6 +14,7 @@ import ./discretion { Draft }
 import ./fields { Paging }
 import ./postings { CorrectionRow, EntryRow, Posting, Stamp }
 import ./previews { Preview }
+import ./queries { OnlyPaged }
 import ./reasons
 import ./replacing { Outcome, Refusal, Step }
 
@@ -288,7 +289,7 @@ fn find(viewer: Viewer, edit tx: Tx, id: RefilingId) -> Refiling {
 // With an entry's id, this lists the refiling that made the entry and the one that replaced it.
 data Filter is http.Query { entry_id: EntryId? = none }
 
-fn list(staff: Staff, filter: Filter, paging: Paging) -> Page<Summary> {
+fn list(staff: Staff, filter: Filter, paging: Paging, _: OnlyPaged<Filter>) -> Page<Summary> {
   viewer = access.as_viewer(staff)
   var rows = viewer.refilings()
   if filter.entry_id is some(entry_id) {

@@ -11,6 +11,7 @@ import ./corrections { Correction }
 import ./entries { EntryView }
 import ./fields
 import ./invoices { Invoice }
+import ./queries { Only }
 
 pub fn add_routes(edit router: access.Router) { router.query("GET /statement", show) }
 
@@ -37,7 +38,7 @@ data Statement is Json {
 // Staff have to say whose statement they want.
 data Whose is http.Query { client_id: ClientId? = none }
 
-fn show(viewer: Viewer, edit tx: Tx, whose: Whose) -> Statement {
+fn show(viewer: Viewer, edit tx: Tx, whose: Whose, _: Only<Whose>) -> Statement {
   client_id = error.check_field("client_id", whose.client_id else viewer.client_id(), "is needed")
   client_name =
     error.found(tx.one<Text>("select name from {viewer.clients()} where id = {client_id}"))
