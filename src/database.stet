@@ -295,5 +295,55 @@ pub Migrations is db.Schema {
         where cardinality(involved_client_ids) > 1
         """,
     ),
+
+    // Works out each entry's involved clients again, from the earliest refiling on. A crossing's
+    // entries get those of the whole request, and any other's those of their own replacement. The
+    // rule that forbids this change is lifted for the one step.
+    db_rules.drop("entry_keeps_work_and_terms"),
+    db.step(
+      "retrace_involved_clients",
+      """
+        do $$
+        declare
+          traced_id bigint;
+        begin
+          for traced_id in select id from refiling order by id loop
+            with touched as (
+              select replacement.id as step, client_id, involved_client_ids || client_id as ids
+              from replacement join entry on replaced_in = replacement.id
+              where refiling_id = traced_id
+              union all
+              select replacement.id, client_id, array[client_id]
+              from replacement join entry on made_in = replacement.id
+              where refiling_id = traced_id
+            ), traced as (
+              select step,
+                case when (select count(distinct client_id) > 1 from touched)
+                  then array(select distinct unnest(ids) from touched)
+                  else array_agg(distinct involved_id)
+                end as ids
+              from touched, unnest(ids) involved_id group by step
+            )
+            update entry set involved_client_ids = ids from traced
+            where made_in = step and not (involved_client_ids @> ids and involved_client_ids <@ ids);
+          end loop;
+        end $$
+        """,
+    ).block_rollback(),
+    db_rules.on_update(
+      "entry_keeps_work_and_terms_2",
+      "entry",
+      """
+        (new.id, new.client_id, new.project_id, new.category_id, new.worked_on, new.minutes)
+            = (old.id, old.client_id, old.project_id, old.category_id, old.worked_on, old.minutes)
+          and (new.rate_cents, new.increment_minutes, new.rounding)
+            = (old.rate_cents, old.increment_minutes, old.rounding)
+          and (new.billed_minutes, new.amount_cents) = (old.billed_minutes, old.amount_cents)
+          and coalesce(new.made_in, 0) = coalesce(old.made_in, 0)
+          and new.involved_client_ids = old.involved_client_ids
+          and (old.status = 'open'
+            or (old.status = 'billed' and new.status in ('billed', 'replaced')))
+        """,
+    ),
   ]
 }

@@ -194,16 +194,19 @@ test "the database refuses a correction that's filed under another replacement" 
 test "the database lets only an entry's notes and status change" {
   with_books(() => {
     id = each(2, 3)
-    changes: List<Sql> = [
-      "rate_cents = rate_cents + 1",
-      "increment_minutes = 3",
-      "rounding = case when id = 2 then 'down' else 'up' end",
-      "billed_minutes = billed_minutes + 6",
-      "involved_client_ids = array[2]",
+
+    // Each has the rule that refuses it first for entry 2, whose line repeats some of its figures.
+    (kept, matched) = ("entry_keeps_work_and_terms", "entry_matches_its_lines")
+    changes: List<(Sql, Text)> = [
+      ("rate_cents = rate_cents + 1", matched),
+      ("increment_minutes = 3", kept),
+      ("rounding = case when id = 2 then 'down' else 'up' end", kept),
+      ("billed_minutes = billed_minutes + 6", matched),
+      ("involved_client_ids = array[2]", kept),
     ]
-    for change in changes {
+    for (change, if_billed) in changes {
       expect outcome(["update entry set {change} where id = {id}"])
-        .contains("entry_keeps_work_and_terms")
+        .contains(if id == 2 { if_billed } else { kept })
     }
 
     expect outcome(["update entry set notes = 'Call' where id = {id}"]) == "saved"
