@@ -3,7 +3,7 @@ import server/scenarios { TestClient }
 import ./helpers {
   acme_audit, add_contact, add_entry, bolt_launch, consultant, fake_keys, issue_invoice, move_entry,
   set_rate, with_server, Job, add_job, add_bookkeeper, explained, refile, move_json, merge_json,
-  rate_json, removal_json, combination_json, as_preview, with_reason,
+  rate_json, removal_json, combination_json, as_preview, with_reason, with_invoiced_audit,
 }
 
 with scenarios
@@ -58,17 +58,6 @@ test "moving work back credits the correction, and staff can follow each step" {
 }
 
 // ## Reasons
-
-// Acme has been invoiced 120.00 for entry 1, which is 50 minutes in Audit. The scene gets Audit,
-// Tax, and those who read Acme's corrections: Acme first, and then staff.
-fn with_invoiced_audit(scene: fn(Job, Job, List<TestClient>)) {
-  with_server(() => {
-    audit = acme_audit()
-    tax = add_job(audit.client, "Tax", 9000, 6, "nearest")
-    _ = (add_entry(audit, 50, day: "2026-06-04"), issue_invoice(audit.client))
-    scene(audit, tax, [add_contact("ann", audit.client), consultant(), add_bookkeeper()])
-  })
-}
 
 fn expect_shown(readers: [TestClient], corrections: [(Int, Text?)]) {
   for reader in readers { expect explained(reader, 1) == corrections }

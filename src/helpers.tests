@@ -178,6 +178,18 @@ pub fn issue_invoice(client_id: Int) -> Int {
   created_id(consultant().post("/invoices", json.object().put("client_id", client_id).finish()))
 }
 
+// Acme has been invoiced 120.00 for entry 1, which is 50 minutes in Audit. The scene gets Audit,
+// Tax, and those who read Acme's corrections: Acme first, and then staff.
+pub fn with_invoiced_audit(scene: fn(Job, Job, List<TestClient>)) {
+  with_server(() => {
+    audit = acme_audit()
+    tax = add_job(audit.client, "Tax", 9000, 6, "nearest")
+    notes = "Drafted the redundancy plan for the Leeds warehouse staff"
+    _ = (add_entry(audit, 50, notes, "2026-06-04"), issue_invoice(audit.client))
+    scene(audit, tax, [add_contact("ann", audit.client), consultant(), add_bookkeeper()])
+  })
+}
+
 pub fn move_json(entry_ids: [Int], project_id: Int) -> Text {
   entries = entry_ids.map(id => "\{\"id\":{id}}").join(",")
   "\{\"entries\":[{entries}],\"project_id\":{project_id}}"

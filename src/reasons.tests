@@ -7,9 +7,9 @@ import server/scenarios { TestClient, kill, start }
 import server/test_db
 import ./database
 import ./helpers {
-  Job, acme_audit, add_client, add_contact, add_entry, add_job, combination_json, consultant,
-  explained, fake_keys, halves_json, issue_invoice, merge_json, move_entry, move_json, rate_json,
-  refile, removal_json, set_rate, with_server,
+  Job, acme_audit, add_client, add_contact, add_entry, add_job, bolt_launch, combination_json,
+  consultant, explained, fake_keys, halves_json, issue_invoice, merge_json, move_entry, move_json,
+  rate_json, refile, removal_json, set_rate, with_invoiced_audit, with_server,
 }
 import ./main
 
@@ -145,6 +145,24 @@ test "a reason that's kept back isn't replaced by an earlier or a later one" {
     _ = refile("/moves", move_json([6], pair.audit.project), "Back")
     expect explained(pair.ann, pair.audit.client)[3..]
       == [(4500, some("Halved")), (-4500, none), (4500, some("Back"))]
+  })
+}
+
+test "two clients don't become each other's other side when a third refiles the work they lost" {
+  kind = each(0..3)
+  with_invoiced_audit((audit, tax, readers) => {
+    (launch, why) = (bolt_launch(), "This was tax work")
+    support = add_job(launch.client, "Support", 100, 1, "up")
+    filing = add_job(add_client("Tax Partners"), "Filing", 100, 1, "up")
+    lost = [audit, filing].map(job => move_entry(add_entry(job, 10), launch.project))
+    (path, request) = [
+      ("/merges", merge_json(launch.project, support.project)),
+      ("/moves", move_json(lost, support.project)),
+      ("/combinations", combination_json(lost, support, "")),
+    ][kind]
+    _ = refile(path, request, "")
+    _ = refile("/moves", move_json([1], tax.project), why)
+    expect explained(readers[0], 1) == [(-12_000, some(why)), (7200, some(why))]
   })
 }
 
