@@ -1,20 +1,24 @@
-// Draws histories of refilings among four clients, and compares whom each entry's notes may name
-// with a plain model, which calls none of the server's code.
+// Draws histories of refilings among four clients, and compares whom each entry's notes may name,
+// and who reads each reason, with a plain model. The model calls none of the server's code.
 import json
 import keys
-import server/scenarios
-import ./helpers { consultant, fake_keys }
+import server/scenarios { TestClient }
+import ./helpers {
+  Job, add_contact, combination_json, consultant, explained, fake_keys, merge_json, move_json,
+  rate_json, refile,
+}
 import ./old_books { OldBooks, OldEntry, OldRefiling, client_names, with_old_books }
 
 with scenarios
 with Keys, keys.KeyChecks = fake_keys()
 
+type Client = Int where 1 <= it <= 4
 type Project = Int where 1 <= it <= 8
 type Pick = Int where 0 <= it < 8  // Chooses among the current entries, from the latest.
 type Kind = move | split | combination | merge | rate_change
 
-// With no `to`, it stays within the first entry's client.
-data Action { kind: Kind, first: Pick, second: Pick, to: Project? }
+// With no `to`, it stays within the first entry's client. Its reason has the `named` client's name.
+data Action { kind: Kind, first: Pick, second: Pick, to: Project?, named: Client }
 type Actions = List<Action> where it.size <= 6
 
 fn client_of(project: Int) -> Int { (project + 1) / 2 }
@@ -35,7 +39,15 @@ fn Step.clients(self) -> List<Int> {
 
 fn Step.sides(self) -> List<Int> { @clients() + @olds.flat_map(entry => entry.sides.keys()) }
 
-data Model { current: List<Entry>, last_id: Int, merged: List<Int> = [] }
+// `corrected` has the client of each correction. Only a crossing has `sides`.
+data Refiling { reason: Text, named: Int, corrected: List<Int>, sides: List<Int> }
+
+data Model {
+  current: List<Entry>,
+  last_id: Int,
+  merged: List<Int> = [],
+  refilings: List<Refiling> = [],
+}
 
 // Each project begins with one billed entry.
 fn Model.new() -> Model {
@@ -78,8 +90,13 @@ fn one_by_one(entries: [Entry], to: Int) -> List<Step> {
   entries.map(entry => Step { olds: [entry], parts: [(to, entry.minutes)] })
 }
 
+fn Model.reason_for(self, action: Action) -> Text {
+  "Reason {@refilings.size}, as for {client_names[action.named - 1]}"
+}
+
 fn Model.apply(edit self, action: Action, steps: [Step]) {
-  is_crossing = Set.of(steps.flat_map(step => step.clients())).size > 1
+  corrected = steps.flat_map(step => step.clients())
+  is_crossing = Set.of(corrected).size > 1
   everyone = steps.flat_map(step => step.sides())
   for step in steps {
     @current.retain(entry => not step.olds.has(entry))
@@ -91,6 +108,42 @@ fn Model.apply(edit self, action: Action, steps: [Step]) {
   }
 
   if action.kind == :merge { @merged.push(steps[0].olds[0].project) }
+  @refilings.push(Refiling {
+    reason: @reason_for(action),
+    named: action.named,
+    corrected,
+    sides: if is_crossing { everyone } else { [] },
+  })
+}
+
+fn Model.is_read_by(self, client: Int, at: Int) -> Bool {
+  named = @refilings[at].named
+  named == client
+    or not @refilings[..at + 1].any(each => each.sides.has(client) and each.sides.has(named))
+}
+
+// ## What the server is asked
+
+fn job_of(project: Int) -> Job {
+  Job { client: client_of(project), project, advice: project, travel: project }
+}
+
+fn Model.request(self, kind: Kind, steps: [Step]) -> (Text, Text) {
+  ids = steps.flat_map(step => step.olds.map(entry => entry.id))
+  (source, to) = (steps[0].olds[0].project, steps[0].parts[0].0)
+  match kind {
+    :move => ("/moves", move_json(ids, to))
+    :split => {
+      parts = steps[0].parts.map(((project, minutes)) => {
+        json.object().put("project_id", project).put("minutes", minutes).put("notes", "").finish()
+      })
+
+      ("/splits", "\{\"entry_id\":{ids[0]},\"parts\":[{parts.join(",")}]}")
+    }
+    :combination => ("/combinations", combination_json(ids, job_of(to), ""))
+    :merge => ("/merges", merge_json(source, to))
+    :rate_change => ("/rate-changes", rate_json(job_of(source), 100 + @refilings.size))
+  }
 }
 
 // ## What older builds saved
@@ -128,9 +181,22 @@ fn Model.compare_notes(self) {
   }
 }
 
+fn Model.compare_reasons(self, client: Int, contact: TestClient) {
+  var typed = List<Text?>(), shown = List<Text?>()
+  for at, refiling in @refilings {
+    for _ in refiling.corrected.filter(each => each == client) {
+      typed.push(refiling.reason)
+      shown.push(if @is_read_by(client, at) { refiling.reason } else { none })
+    }
+  }
+
+  expect explained(contact, client).map(((_, reason)) => copy reason) == shown
+  expect explained(consultant(), client).map(((_, reason)) => copy reason) == typed
+}
+
 // The first release does `earliest`. If there's a `later`, the first build that showed reasons then
-// opens the books and does that.
-fn play(earliest: [Action], later: Actions?) {
+// opens the books and does that. The server does `latest`.
+fn play(earliest: [Action], later: Actions?, latest: [Action]) {
   var model = Model()
   var books = OldBooks {
     is_screened: later is not none,
@@ -147,13 +213,32 @@ fn play(earliest: [Action], later: Actions?) {
     model.apply(action, steps)
   }
 
-  with_old_books(books, () => model.compare_notes())
+  with_old_books(books, () => {
+    for action in latest {
+      steps = model.plan(action)
+      if steps.is_empty() { continue }
+      (path, request) = model.request(action.kind, steps)
+      _ = refile(path, request, model.reason_for(action))
+      model.apply(action, steps)
+    }
+
+    model.compare_notes()
+    if books.refilings.is_empty() {  // The older ones are saved without reasons.
+      for at, name in client_names { model.compare_reasons(at + 1, add_contact(name, at + 1)) }
+    }
+  })
+}
+
+test "only a crossing gives an entry or a client another side" (first: Actions, then: Actions) {
+  set_time_limit(5m)
+  play([], none, first + then)
 }
 
 test "an entry's other sides follow from its history, whichever build saved it" (
   earliest: Actions,
   later: Actions?,
+  latest: Actions,
 ) {
   set_time_limit(5m)
-  play(earliest, later)
+  play(earliest, later, latest)
 }
