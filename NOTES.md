@@ -34,7 +34,7 @@
 - Moving billed work within one client, or at the same price, still makes a pair of corrections.
 - Replaced and withdrawn entries are kept, and only staff see them. A client's invoices and corrections still list that work.
 - Once an entry crosses to another client, neither client sees its old notes, since they may describe either's work. Staff still do, and can write new ones.
-- The other side, for the check on new notes, is every other client in the same request, or in a refiling that led to one of its entries. A change of rate moves nothing, so each repriced entry keeps just the other sides that it had.
+- The other side, for the check on new notes, is every other client in the same request, or in a refiling that led to one of its entries. After a refiling within one client, each entry has just the other sides of those that it replaced, and no two clients have become each other's.
 - In older books, each entry's other sides are worked out again from its history. Notes that were already saved stay as they are.
 - Staff see every correction's reason, even in a client's statement. No refiling is refused for what its reason says. A client's corrections just have no `reason` if it has any of these:
   - The name of a client who has been on the other side of any of their refilings, as it's spelled now or on an invoice. One word of it is enough, other than a single letter or a word such as "the" or "Ltd".

@@ -220,6 +220,10 @@ pub fn Screener.replacements_of(self, refiling_id: RefilingId) -> Rows<Replaceme
   Replacements.rows().read_only().where("refiling_id = {refiling_id}")
 }
 
+pub fn Screener.crossings(self) -> Rows<Refilings> {
+  Refilings.rows().read_only().where("cardinality(side_ids) > 0")
+}
+
 pub fn Screener.unscreened(self) -> Writable<Refilings, Everyone> {
   Refilings.rows().where("reason <> '' and reason_reader_ids is null")
 }

@@ -46,7 +46,8 @@ pub fn Work.item(self) -> Item {
   }
 }
 
-// `involved_client_ids` has the clients on every side of the refilings that led to this entry.
+// `involved_client_ids` has the clients on every side of the crossings that led to this entry. If
+// there were none, it has no client but the entry's own.
 pub data Entry is Row {
   id: EntryId,
   work: Work,

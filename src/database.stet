@@ -345,5 +345,21 @@ pub Migrations is db.Schema {
             or (old.status = 'billed' and new.status in ('billed', 'replaced')))
         """,
     ),
+
+    // A crossing's involved clients, who are each other's other side. Other refilings have none.
+    db.step(
+      "add_refiling_sides",
+      """
+        alter table refiling add side_ids bigint[] not null default array[]::bigint[];
+        update refiling set side_ids = crossed.involved_client_ids from (
+          select distinct on (refiling_id) refiling_id, made.involved_client_ids
+          from replacement
+            join entry made on made.made_in = replacement.id
+            join entry ended on ended.replaced_in = replacement.id
+          where made.client_id <> ended.client_id
+        ) crossed where refiling.id = crossed.refiling_id;
+        create index refiling_that_crossed on refiling (id) where cardinality(side_ids) > 0
+        """,
+    ).block_rollback(),
   ]
 }

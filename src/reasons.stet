@@ -13,7 +13,7 @@ data Party is Row { id: ClientId, names: List<Text>, notes: Text }
 // How an entry's notes begin. If they crossed between clients, they may describe either's work.
 data EntryNotes is Row { client_id: ClientId, opening: Text, has_crossed: Bool }
 
-// Clients who have all been involved in one refiling.
+// Clients who have all been involved in one crossing.
 data Sides is Row { client_ids: List<ClientId> }
 
 spec fn shares_refiling(all_sides: [Sides], a: ClientId, b: ClientId) -> Bool {
@@ -124,10 +124,7 @@ fn decide(screener: Screener, edit tx: Tx, id: RefilingId, reason: Str, all_side
 }
 
 fn find_sides(screener: Screener, edit tx: Tx) -> List<Sides> {
-  tx.all<Sides>("""
-    select distinct involved_client_ids as client_ids from {screener.entries()}
-    where cardinality(involved_client_ids) > 1
-    """)
+  tx.all<Sides>("select distinct side_ids as client_ids from {screener.crossings()}")
 }
 
 fn find_parties(screener: Screener, edit tx: Tx, ids: [ClientId]) -> List<Party> {

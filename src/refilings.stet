@@ -147,8 +147,8 @@ pub fn submit(
     }
   }
 
-  // New notes have been checked for the name of every client who's involved, and each new entry
-  // remembers those clients. A repriced entry remembers those of its own step.
+  // New notes have been checked for the name of every client who's involved. Each new entry of a
+  // crossing remembers those clients, and any other remembers those of its own step.
   claim before insert(_, _, posted) {
     any discretion.check_notes(_, _, drafts, involved) returned _ {
       (every step in steps { has_notes_of(drafts, step) })
@@ -158,7 +158,7 @@ pub fn submit(
         and posted.size == steps.size
         and every at, posting in posted {
           every entry in posting.entries {
-            if kind == :rate_change {
+            if not replacing.is_crossing(steps) {
               every id: ClientId {
                 entry.involved_client_ids.has(id) == replacing.involves(steps[at], id)
               }
@@ -192,11 +192,13 @@ pub fn submit(
   minutes = outcomes.sum(outcome => outcome.new.sum(new => Int(new.work.minutes)))
   credited = outcomes.sum(outcome => outcome.credits.sum(credit => credit.item.amount_cents))
   charged = outcomes.sum(outcome => outcome.new.sum(new => new.charge?.amount_cents else 0))
+  is_crossing = replacing.is_crossing(steps)
+  side_ids: List<ClientId> = if is_crossing { involved } else { [] }
   summary = row.required(tx.execute_one<Summary>("""
     insert into {access.refilings(editor)}
-      (kind, reason, account_id, made_at, minutes, credited_cents, charged_cents)
+      (kind, reason, account_id, made_at, minutes, credited_cents, charged_cents, side_ids)
     values ({kind}, {reason}, {editor.account_id}, clock_timestamp(),
-      {minutes}, {credited}, {charged})
+      {minutes}, {credited}, {charged}, {side_ids}::bigint[])
     returning *
     """))
 
@@ -208,15 +210,11 @@ pub fn submit(
   entry_ids =
     tx.execute_all<EntryId>("select nextval('entry_id_seq') from generate_series(1, {new_count})")
 
-  // A change of rate moves nothing, so one entry's other sides don't become another's.
+  // Within one client, one entry's other sides don't become another's.
   stamps = List.filled_by(replacement_ids.size, at => Stamp {
     replacement_id: replacement_ids[at],
     issued_at: summary.made_at,
-    involved: if kind == :rate_change {
-      replacing.involved_clients(steps[at..at + 1])
-    } else {
-      involved
-    },
+    involved: if is_crossing { involved } else { replacing.involved_clients(steps[at..at + 1]) },
   })
 
   retire(editor, edit tx, steps, replacement_ids)

@@ -129,6 +129,11 @@ pub spec fn involves(step: Step, id: ClientId) -> Bool {
     or any entry in step.olds { entry.work.place.client_id == id or entry.involved.has(id) }
 }
 
+spec fn has_work_of(step: Step, id: ClientId) -> Bool {
+  (any part in step.parts { part.place.client_id == id })
+    or any entry in step.olds { entry.work.place.client_id == id }
+}
+
 // ## Replacing
 
 pub fn replace_entries(olds: [Old], parts: [Part]) -> Outcome {
@@ -189,6 +194,18 @@ pub fn repricing(entry: Old, rate_cents: HourlyRate) -> Step {
   }
 }
 
+// A crossing is a refiling whose old and new entries aren't all one client's.
+pub fn is_crossing(steps: [Step]) -> Bool {
+  claim result == any a: ClientId, b: ClientId {
+    a != b
+      and (any step in steps { has_work_of(step, a) })
+      and any step in steps { has_work_of(step, b) }
+  }
+
+  owners = steps.flat_map(owners_in)
+  owners.any(id => id != owners[0])
+}
+
 // The clients on every side of a refiling, and of those that led to it.
 pub fn involved_clients(steps: [Step]) -> List<ClientId> {
   claim every id: ClientId {
@@ -201,9 +218,13 @@ pub fn involved_clients(steps: [Step]) -> List<ClientId> {
 fn clients_in(step: Step) -> List<ClientId> {
   claim every id: ClientId { result.has(id) == involves(step, id) }
 
-  step.parts.map(part => part.place.client_id)
-    + step.olds.map(entry => entry.work.place.client_id)
-    + step.olds.flat_map(entry => copy entry.involved)
+  owners_in(step) + step.olds.flat_map(entry => copy entry.involved)
+}
+
+fn owners_in(step: Step) -> List<ClientId> {
+  claim every id: ClientId { result.has(id) == has_work_of(step, id) }
+
+  step.parts.map(part => part.place.client_id) + step.olds.map(entry => entry.work.place.client_id)
 }
 
 // Work that stays in its category keeps its terms, so that a client isn't charged a later rate for
