@@ -6,7 +6,7 @@ import server/db { Schema }
 import server/scenarios
 import server/test_db
 import ./database
-import ./helpers { consultant, fake_keys }
+import ./helpers { add_contact, consultant, explained, fake_keys }
 import ./main
 
 with scenarios
@@ -117,5 +117,52 @@ test "notes can't name a client who was elsewhere in a move that the first relea
   with_old_books(moved_together(each(false, true)), () => {
     refused = consultant().patch("/entries/3", `{"notes":"From Cove"}`)
     expect refused.status() == 422 and refused.text_at("code") == "names_other_client"
+  })
+}
+
+// Acme's entry was split in place, and one part was then moved to Bolt.
+fn split_and_moved(is_screened: Bool) -> OldBooks {
+  OldBooks {
+    is_screened,
+    entries: [
+      OldEntry { project: 1, replaced_in: 1 },
+      OldEntry { project: 1, minutes: 20, made_in: 1, involved: [1] },
+      OldEntry { project: 1, minutes: 30, made_in: 1, replaced_in: 2, involved: [1] },
+      OldEntry { project: 3, minutes: 30, made_in: 2, involved: [2, 1] },
+    ],
+    replacements: [1, 2],
+    refilings: [
+      OldRefiling { kind: "split", reason: "Two meetings", readers: [1] },
+      OldRefiling { reason: "Filed wrongly", readers: [1, 2] },
+    ],
+  }
+}
+
+test "in older books, only staff read the reason of a crossing, or of what led to it" {
+  is_screened = each(false, true)
+  with_old_books(each(moved_together(is_screened), split_and_moved(is_screened)), () => {
+    for at, name in client_names {
+      typed = explained(consultant(), at + 1)
+      expect typed.all(((_, reason)) => reason is not none) and (at > 1 or not typed.is_empty())
+      bare: List<(Int, Text?)> = typed.map(((cents, _)) => (cents, none))
+      expect explained(add_contact(name, at + 1), at + 1) == bare
+    }
+  })
+}
+
+test "in older books, a client still reads the reason for a move between their own projects" {
+  why = "This was tax work"
+  books = OldBooks {
+    is_screened: each(false, true),
+    entries: [
+      OldEntry { project: 1, replaced_in: 1 },
+      OldEntry { project: 2, made_in: 1, involved: [1] },
+    ],
+    replacements: [1],
+    refilings: [OldRefiling { reason: why, readers: [1] }],
+  }
+
+  with_old_books(books, () => {
+    expect explained(add_contact("ann", 1), 1) == [(-50, some(why)), (50, some(why))]
   })
 }

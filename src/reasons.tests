@@ -9,7 +9,7 @@ import ./database
 import ./helpers {
   Job, acme_audit, add_client, add_contact, add_entry, add_job, bolt_launch, combination_json,
   consultant, explained, fake_keys, halves_json, issue_invoice, merge_json, move_entry, move_json,
-  rate_json, refile, removal_json, set_rate, with_invoiced_audit, with_server,
+  preview, rate_json, refile, removal_json, set_rate, with_invoiced_audit, with_server,
 }
 import ./main
 
@@ -163,6 +163,57 @@ test "two clients don't become each other's other side when a third refiles the 
     _ = refile(path, request, "")
     _ = refile("/moves", move_json([1], tax.project), why)
     expect explained(readers[0], 1) == [(-12_000, some(why)), (7200, some(why))]
+  })
+}
+
+// ## Crossings
+
+test "the reason of a crossing, and of what follows it, is for staff alone" {
+  why = each("Drafted the redundancy plan", "Filed wrongly")
+  with_invoiced_audit((_, _, readers) => {
+    (launch, late) = (bolt_launch(), "Rate agreed late")
+    _ = refile("/moves", move_json([1], launch.project), why)
+    _ = refile("/rate-changes", rate_json(launch, 10_000), late)
+    expect explained(readers[0], 1) == [(-12_000, none)]
+    expect explained(add_contact("bo", 2), 2) == [(7200, none), (-7200, none), (8000, none)]
+    for staff in readers[1..] {
+      expect explained(staff, 1) == [(-12_000, some(why))]
+      expect explained(staff, 2) == [(7200, some(why)), (-7200, some(late)), (8000, some(late))]
+    }
+  })
+}
+
+fn split_json(entry_id: Int) -> Text {
+  `{"entry_id":ID,"parts":[{"minutes":20,"notes":""},{"minutes":30,"notes":""}]}`.replace(
+    "ID",
+    "{entry_id}",
+  )
+}
+
+test "an earlier reason goes when a crossing is saved, and the part that stayed can have others" {
+  with_invoiced_audit((_, tax, readers) => {
+    (ann, why, later) = (readers[0], "30 minutes were Bolt's", "This was tax work")
+    move = move_json([3], bolt_launch().project)
+    _ = (refile("/splits", split_json(1), why), preview("/moves", move))
+    expect consultant().post("/moves", move.replace("}]", `,"notes":"Acme"}]`)).status() == 422
+    expect explained(ann, 1) == [(-12_000, some(why)), (6000, some(why)), (6000, some(why))]
+
+    expect consultant().post("/moves", move).status() == 201
+    expect explained(ann, 1) == [(-12_000, none), (6000, none), (6000, none), (-6000, none)]
+
+    _ = refile("/moves", move_json([2], tax.project), later)
+    expect explained(ann, 1)[4..] == [(-6000, some(later)), (2700, some(later))]
+  })
+}
+
+test "one entry that crossed hides a merge's reason, but not later ones on its other entries" {
+  with_invoiced_audit((audit, tax, readers) => {
+    _ = move_entry(add_entry(bolt_launch(), 10), audit.project)
+    _ = refile("/merges", merge_json(audit.project, tax.project), "One engagement now")
+    why = "Two meetings"
+    _ = refile("/splits", split_json(4), why)
+    expect explained(readers[0], 1)
+      == [(-12_000, none), (7200, none), (-7200, some(why)), (2700, some(why)), (4500, some(why))]
   })
 }
 
