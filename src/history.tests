@@ -27,8 +27,8 @@ fn sibling_of(project: Int) -> Int {
   if project % 2 == 1 { project + 1 } else { project - 1 }
 }
 
-// `sides` includes the entry's own client.
-data Entry { id: Int, project: Int, minutes: Int, sides: Set<Int> }
+// `sides` includes the entry's own client. `past` has the position of each refiling that led to it.
+data Entry { id: Int, project: Int, minutes: Int, sides: Set<Int>, past: Set<Int> = Set() }
 
 // Each part has a project and minutes.
 data Step { olds: List<Entry>, parts: List<(Int, Int)> }
@@ -38,9 +38,10 @@ fn Step.clients(self) -> List<Int> {
 }
 
 fn Step.sides(self) -> List<Int> { @clients() + @olds.flat_map(entry => entry.sides.keys()) }
+fn Step.past(self) -> List<Int> { @olds.flat_map(entry => entry.past.keys()) }
 
 // `corrected` has the client of each correction. Only a crossing has `sides`.
-data Refiling { reason: Text, named: Int, corrected: List<Int>, sides: List<Int> }
+data Refiling { reason: Text, named: Int, corrected: List<Int>, sides: List<Int>, past: List<Int> }
 
 data Model {
   current: List<Entry>,
@@ -101,9 +102,10 @@ fn Model.apply(edit self, action: Action, steps: [Step]) {
   for step in steps {
     @current.retain(entry => not step.olds.has(entry))
     sides = Set.of(if is_crossing { everyone } else { step.sides() })
+    past = Set.of(step.past() + [@refilings.size])
     for (project, minutes) in step.parts {
       @last_id += 1
-      @current.push(Entry { id: @last_id, project, minutes, sides })
+      @current.push(Entry { id: @last_id, project, minutes, sides, past })
     }
   }
 
@@ -113,13 +115,32 @@ fn Model.apply(edit self, action: Action, steps: [Step]) {
     named: action.named,
     corrected,
     sides: if is_crossing { everyone } else { [] },
+    past: steps.flat_map(step => step.past()),
   })
 }
 
-fn Model.is_read_by(self, client: Int, at: Int) -> Bool {
+fn Refiling.is_crossing(self) -> Bool { not @sides.is_empty() }
+
+fn Model.is_for_staff(self, at: Int) -> Bool {
+  @refilings[at].is_crossing()
+    or @refilings[at].past.any(earlier => @refilings[earlier].is_crossing())
+    or @refilings.any(later => later.is_crossing() and later.past.has(at))
+}
+
+// A reason is searched for the other sides that there were when it was first screened. One that an
+// older build hid stays so.
+fn Model.is_read_by(self, client: Int, at: Int, books: OldBooks) -> Bool {
+  if books.is_screened
+      and books.refilings.get(at) is some(saved)
+      and not saved.readers.has(client) {
+    return false
+  }
+
+  known = if books.is_screened { at } else { max(at, books.refilings.size) }
   named = @refilings[at].named
-  named == client
-    or not @refilings[..at + 1].any(each => each.sides.has(client) and each.sides.has(named))
+  is_other_side = named != client
+    and @refilings[..known].any(each => each.sides.has(client) and each.sides.has(named))
+  not is_other_side and not @is_for_staff(at)
 }
 
 // ## What the server is asked
@@ -150,15 +171,20 @@ fn Model.request(self, kind: Kind, steps: [Step]) -> (Text, Text) {
 
 // The first release gave an entry the clients of its own step. Later builds gave it those of the
 // whole request, unless that was a change of rate.
-fn save_old(edit books: OldBooks, action: Action, steps: [Step], is_first_release: Bool) {
+fn save_old(
+  edit books: OldBooks,
+  action: Action,
+  reason: Str,
+  steps: [Step],
+  is_first_release: Bool,
+) {
   clients = steps.map(step => {
     step.clients() + step.olds.flat_map(entry => copy books.entries[entry.id - 1].involved)
   })
 
-  books.refilings.push(OldRefiling { kind: action.kind.name, reason: "", readers: [] })
   is_by_step = is_first_release or action.kind == :rate_change
   for at, step in steps {
-    books.replacements.push(books.refilings.size)
+    books.replacements.push(books.refilings.size + 1)
     made_in = books.replacements.size
     involved = Set.of(if is_by_step { clients[at] } else { clients.flat_map(ids => copy ids) })
     for entry in step.olds { books.entries[entry.id - 1].replaced_in = made_in }
@@ -166,6 +192,15 @@ fn save_old(edit books: OldBooks, action: Action, steps: [Step], is_first_releas
       books.entries.push(OldEntry { project, minutes, made_in, involved: involved.keys() })
     }
   }
+
+  readers = steps.flat_map(step => step.clients()).filter(client => {
+    client == action.named
+      or not books.entries.any(
+        entry => entry.involved.has(client) and entry.involved.has(action.named)
+      )
+  })
+
+  books.refilings.push(OldRefiling { kind: action.kind.name, reason, readers })
 }
 
 // ## Comparing
@@ -181,12 +216,12 @@ fn Model.compare_notes(self) {
   }
 }
 
-fn Model.compare_reasons(self, client: Int, contact: TestClient) {
+fn Model.compare_reasons(self, client: Int, contact: TestClient, books: OldBooks) {
   var typed = List<Text?>(), shown = List<Text?>()
   for at, refiling in @refilings {
     for _ in refiling.corrected.filter(each => each == client) {
       typed.push(refiling.reason)
-      shown.push(if @is_read_by(client, at) { refiling.reason } else { none })
+      shown.push(if @is_read_by(client, at, books) { refiling.reason } else { none })
     }
   }
 
@@ -209,7 +244,7 @@ fn play(earliest: [Action], later: Actions?, latest: [Action]) {
   for at, action in earliest + (later else []) {
     steps = model.plan(action)
     if steps.is_empty() { continue }
-    save_old(edit books, action, steps, at < earliest.size)
+    save_old(edit books, action, model.reason_for(action), steps, at < earliest.size)
     model.apply(action, steps)
   }
 
@@ -223,22 +258,35 @@ fn play(earliest: [Action], later: Actions?, latest: [Action]) {
     }
 
     model.compare_notes()
-    if books.refilings.is_empty() {  // The older ones are saved without reasons.
-      for at, name in client_names { model.compare_reasons(at + 1, add_contact(name, at + 1)) }
+    for at, name in client_names {
+      model.compare_reasons(at + 1, add_contact(name, at + 1), books)
     }
   })
 }
 
-test "only a crossing gives an entry or a client another side" (first: Actions, then: Actions) {
+test "only a crossing makes another side, and it hides each reason before and after it" (
+  first: Actions,
+  then: Actions,
+) {
   set_time_limit(5m)
   play([], none, first + then)
 }
 
-test "an entry's other sides follow from its history, whichever build saved it" (
+test "other sides and readers follow from the history, whichever build saved it" (
   earliest: Actions,
   later: Actions?,
   latest: Actions,
 ) {
   set_time_limit(5m)
   play(earliest, later, latest)
+}
+
+test "a crossing hides reasons through any number of steps, of every kind" {
+  within = [Kind.split, :combination, :rate_change, :move].map(kind => {
+    Action { kind, first: 0, second: 0, to: none, named: 2 }
+  })
+
+  actions = within + [Action { ..within[3], to: 1, second: 0 }] + within
+  (saved, is_screened) = (each(0, 4, 5, 9), each(false, true))
+  play(actions[..saved], if is_screened { some([]) } else { none }, actions[saved..])
 }
