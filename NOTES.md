@@ -1,7 +1,7 @@
 # Notes
 
 ## Open questions
-1. Should a reason be kept from clients whenever its work has crossed between clients? The ticket shows every reason, but "Moved to Bolt" would break rule 6. So for now a client isn't shown one that has the other side's name or notes, and is shown the rest. No search can catch a nickname, a paraphrase or a name that's no longer anywhere in the books, and your older reasons were typed for staff alone. Look through those in `GET /refilings` before you upgrade.
+None.
 
 ## Rules that must always hold
 1. Moving, splitting, combining, folding or repricing never adds or loses a minute that I worked.
@@ -12,8 +12,9 @@
 6. A client sees only their own entries, invoices and corrections, and never the name or notes of the client on the other side of a move.
 7. Only the consultant and her bookkeeper change the books, and nothing is saved with a token once I've ended or replaced it.
 8. All open and billed work has its category's rate for the day it was worked, in whatever order I entered the rates and the work. The one exception is an entry from before rates had dates, and what it's split or combined into in place. That keeps its rate until a change or removal covers its day.
-9. A preview changes nothing, and its figures are those of the same request made for real on the same books.
-10. A reason on a correction is that of the refiling that issued it, as I typed it, and of no other. Showing it changes no amount, minute or invoice.
+9. A refused request or a preview changes nothing, including who reads a reason. A preview's figures are those of the same request made for real on the same books.
+10. A reason on a correction is that of the refiling that issued it, as I typed it, and of no other. Staff read every one. Showing or hiding it changes no amount, minute or invoice.
+11. No client is sent the reason of a crossing, which is a refiling that involves more than one client. Nor are they sent that of a refiling that led to one of its entries or follows from one, through any number of steps.
 
 ## Other rules
 - One server holds one consultant's books, in one currency, with no tax and no record of payments.
@@ -36,11 +37,12 @@
 - Once an entry crosses to another client, neither client sees its old notes, since they may describe either's work. Staff still do, and can write new ones.
 - The other side, for the check on new notes, is every other client in the same request, or in a refiling that led to one of its entries. After a refiling within one client, each entry has just the other sides of those that it replaced, and no two clients have become each other's.
 - In older books, each entry's other sides are worked out again from its history. Notes that were already saved stay as they are.
-- Staff see every correction's reason, even in a client's statement. No refiling is refused for what its reason says. A client's corrections just have no `reason` if it has any of these:
+- Rule 11 follows each entry's own history. One such entry hides the reason on all of its refiling's corrections, but not the earlier or later reasons of that refiling's other entries. Every entry in a crossing counts, even one that stays with its client, is open, or is later withdrawn or moved back.
+- No refiling is refused for what its reason says. Beyond rule 11, a client's corrections just have no `reason` if it has either of these:
   - The name of a client who has been on the other side of any of their refilings, as it's spelled now or on an invoice. One word of it is enough, other than a single letter or a word such as "the" or "Ltd".
-  - That client's notes.
-  - If any of this refiling's work has ever crossed between clients, the notes of any entry of the others, or the client's own old notes on work that crossed. Notes count if they're quoted whole, or for their first 40 characters.
-- Who sees a reason is decided once, when it's saved, or for older refilings when the books are opened. Later names, notes and moves don't change it. Reasons aren't searched for project or category names.
+  - That client's notes, if they're quoted whole, or for their first 40 characters.
+- A reason is searched when it's saved. Later names, notes and moves of other work don't change who reads it.
+- When older books are first opened, their reasons are searched too, for names and notes as they are then. One that was hidden stays so. One that was shown is searched only for clients who were the other side before it was saved.
 - Only notes that are written during or after a refiling, on its entries, are checked for names. A client's own project names, category names and earlier notes aren't. So work that's moved from Acme to Bolt's project "Acme rollout" shows that name on Bolt's correction, for good.
 - There's no list of a client's short or former names. New notes can say "Dune" for Dune Holdings, or repeat the old notes.
 - Invoices and corrections have no notes, since they could never be taken back. Nor can a reason be edited or taken back.

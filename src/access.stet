@@ -204,8 +204,8 @@ pub fn replacements(_: Editor) -> Writable<Replacements, Everyone> { Replacement
 
 // ## What decides who reads a reason
 
-// It reads every client's names and notes, and changes only a refiling that it hasn't yet decided
-// on.
+// It reads every client's names and notes. It can give readers only to a reason that it hasn't yet
+// decided on, and can take them from any.
 pub check Screener {}
 
 pub fn Editor.screener(self) -> Screener { Screener {} }
@@ -215,10 +215,7 @@ pub fn Screener.clients(self) -> Rows<Clients> { Clients.rows().read_only() }
 pub fn Screener.entries(self) -> Rows<Entries> { Entries.rows().read_only() }
 pub fn Screener.invoices(self) -> Rows<Invoices> { Invoices.rows().read_only() }
 pub fn Screener.lines(self) -> Rows<Lines> { Lines.rows().read_only() }
-
-pub fn Screener.replacements_of(self, refiling_id: RefilingId) -> Rows<Replacements> {
-  Replacements.rows().read_only().where("refiling_id = {refiling_id}")
-}
+pub fn Screener.replacements(self) -> Rows<Replacements> { Replacements.rows().read_only() }
 
 pub fn Screener.crossings(self) -> Rows<Refilings> {
   Refilings.rows().read_only().where("cardinality(side_ids) > 0")
@@ -226,6 +223,13 @@ pub fn Screener.crossings(self) -> Rows<Refilings> {
 
 pub fn Screener.unscreened(self) -> Writable<Refilings, Everyone> {
   Refilings.rows().where("reason <> '' and reason_reader_ids is null")
+}
+
+pub fn Screener.withhold(self, edit tx: db.Tx, ids: [RefilingId]) {
+  tx.execute("""
+    update {Refilings.rows()} set reason_reader_ids = array[]::bigint[]
+    where id = any({ids}) and reason_reader_ids is distinct from array[]::bigint[]
+    """)
 }
 
 // ## What staff and clients see

@@ -361,5 +361,16 @@ pub Migrations is db.Schema {
         create index refiling_that_crossed on refiling (id) where cardinality(side_ids) > 0
         """,
     ).block_rollback(),
+
+    // Each reason that clients could read is screened again at the start. An older build would show
+    // them those of crossings.
+    db.step(
+      "unscreen_shown_reasons",
+      """
+        alter table refiling add reason_was_shown boolean not null default false;
+        update refiling set reason_was_shown = true, reason_reader_ids = null
+        where cardinality(reason_reader_ids) > 0
+        """,
+    ).block_rollback(),
   ]
 }

@@ -63,7 +63,7 @@ pub fn has_part_of_name(text: [Char], name: Str) -> Bool {
 }
 
 // Longer notes are known by how they begin, so one more character than this is enough to search by.
-pub const opening_size = 40
+const opening_size = 40
 
 pub fn has_notes(text: [Char], notes: Str) -> Bool {
   opening = folded_name(notes.first_chars(opening_size + 1))

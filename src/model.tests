@@ -90,6 +90,7 @@ data Filed {
   notes: Text,
   is_billed: Bool,
   invoice_id: Int? = none,
+  past: List<Int> = [],  // The refilings that led to it.
 }
 
 fn Filed.project(self) -> Project { @category.project }
@@ -110,7 +111,7 @@ fn Filed.cents(self) -> Int {
 fn date(day: Int) -> Text { "2027-02-0{day}" }
 
 // A credit's sign is -1, and a charge's is 1.
-data Correction { filed: Filed, sign: Int, reason: Text }
+data Correction { filed: Filed, sign: Int, refiling: Int }
 
 data Model {
   entries: List<Filed> = [],  // By day, and then by id.
@@ -121,15 +122,17 @@ data Model {
   merged: List<Project> = [],
   invoices: List<Text> = [],  // Each as it was first sent.
   corrections: List<Correction> = [],
-  asked: Int = 0,                                 // How many refilings have been asked for.
+  asked: Int = 0,  // How many refilings have been asked for.
+  crossings: List<Int> = [],
+  for_staff: List<Int> = [],                      // The refilings whose reasons no client reads.
   previewed: List<(Int, Int, Int, Int)>? = none,  // The server's preview of the latest action.
 }
 
 fn Model.pick(self, pick: Pick) -> Filed? { @entries.get(pick % max(@entries.size, 1)) }
 
-// The latest refiling's. Each has its own, apart from every third, which has none.
-fn Model.reason(self) -> Text {
-  if @asked % 3 == 0 { "" } else { "Reason {@asked}" }
+// Each refiling has its own, apart from every third, which has none.
+fn reason_of(refiling: Int) -> Text {
+  if refiling % 3 == 0 { "" } else { "Reason {refiling}" }
 }
 
 fn Model.rate_on(self, category: Category, day: Int) -> Int {
@@ -154,24 +157,25 @@ fn Model.file(edit self, filed: Filed) {
   @entries.push(filed)
   @entries.sort_by(each => each.day)
   if filed.is_billed {
-    @corrections.push(Correction { filed, sign: 1, reason: @reason() })
+    @corrections.push(Correction { filed, sign: 1, refiling: @asked })
   }
 }
 
 fn Model.retire(edit self, gone: Filed) {
   @entries.retain(filed => filed.id != gone.id)
   if gone.is_billed {
-    @corrections.push(Correction { filed: gone, sign: -1, reason: @reason() })
+    @corrections.push(Correction { filed: gone, sign: -1, refiling: @asked })
   }
 }
 
 fn Model.replace(edit self, olds: [Filed], parts: [(Category, Int, Text)]) {
   for gone in olds { @retire(gone) }
   Filed { day, rate, increment, is_billed, .. } = olds[0]
+  past = olds.flat_map(gone => copy gone.past) + [@asked]
   for (category, minutes, notes) in parts {
     stays =
       olds.all(gone => (gone.category, gone.rate, gone.increment) == (category, rate, increment))
-    today = @next(category, day, minutes, notes, is_billed)
+    today = Filed { ..@next(category, day, minutes, notes, is_billed), past }
     @file(if stays { Filed { ..today, rate, increment } } else { today })
   }
 }
@@ -192,8 +196,21 @@ fn Model.reprice(edit self) {
     if rate != gone.rate {
       @retire(gone)
       @last_id += 1
-      @file(Filed { ..gone, id: @last_id, rate, invoice_id: none })
+      @file(Filed { ..gone, id: @last_id, rate, invoice_id: none, past: gone.past + [@asked] })
     }
+  }
+}
+
+// Hides reasons for the latest refiling, given the entries that there were before it.
+fn Model.withhold(edit self, earlier: [Filed]) {
+  touched = earlier.filter(filed => not @entries.has(filed))
+    + @entries.filter(filed => not earlier.has(filed))
+  past = touched.flat_map(filed => copy filed.past)
+  if touched.any(filed => filed.client() != touched[0].client()) {
+    @crossings.push(@asked)
+    @for_staff += past
+  } else if past.any(refiling => @crossings.has(refiling)) {
+    @for_staff.push(@asked)
   }
 }
 
@@ -207,7 +224,7 @@ fn is_done(path: Str, request: Str, is_allowed: Bool) -> Bool {
 // Like `is_done`, but it gives a reason, and asks for a preview first.
 fn Model.is_refiled(edit self, path: Str, unexplained: Str, is_allowed: Bool) -> Bool {
   @asked += 1
-  request = with_reason(unexplained, @reason())
+  request = with_reason(unexplained, reason_of(@asked))
   if is_allowed {
     @previewed = preview(path, request)
   } else {
@@ -394,8 +411,8 @@ fn Model.compare(self, client: Int, statement: Reply) {
     compare_line(statement, item, correction.filed, correction.sign)
     shown = json.parse(statement.json_at(item))
     expect shown.at("corrects_invoice_id").opt_int() == correction.filed.invoice_id
-    expect shown.at("reason").opt_text()
-      == if correction.reason.is_empty() { none } else { some(correction.reason) }
+    reason = if @for_staff.has(correction.refiling) { "" } else { reason_of(correction.refiling) }
+    expect shown.at("reason").opt_text() == if reason.is_empty() { none } else { some(reason) }
   }
 
   // Whatever has happened, a client has been billed for just the billed work that's now theirs.
@@ -447,7 +464,11 @@ fn play(actions: [Action]) -> Int {
     for action in actions {
       earlier = copy model.entries
       model.act(action)
-      if model.previewed.take() is some(said) { expect said == effects(earlier, model.entries) }
+      if model.previewed.take() is some(said) {
+        expect said == effects(earlier, model.entries)
+        model.withhold(earlier)
+      }
+
       statements = contacts.map(contact => contact.get("/statement"))
       for at, statement in statements { model.compare(at + 1, statement) }
       expect statements.sum(statement => statement.int_at("totals.minutes")) == model.worked

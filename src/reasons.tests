@@ -49,14 +49,16 @@ fn Pair.readers(self, reason: Str) -> (Bool, Bool) {
   (reads(@ann, @audit, reason), reads(@bo, @launch, reason))
 }
 
-test "a reason for crossing clients is kept from just those to whom it gives something away" {
-  (reason, at_acme, at_bolt) = each(
-    ("Filed under the wrong client", true, true),
-    ("This was BOLT's work", false, true),
-    ("Not Acme's", true, false),
-    ("From Acme to Bolt Holdings Ltd", false, false),
-    ("They're slow to pay", false, true),
-    ("It was about the secret merger", false, false),
+test "a reason for crossing clients is kept from both, whatever it says" {
+  reason = each(
+    "Filed under the wrong client",
+    "This was BOLT's work",
+    "Not Acme's",
+    "From Acme to Bolt Holdings Ltd",
+    "They're slow to pay",
+    "It was about the secret merger",
+    "Not for the year end",
+    "Goes with the new factory",
   )
   kind = each(0..4)
   with_pair(pair => {
@@ -68,16 +70,7 @@ test "a reason for crossing clients is kept from just those to whom it gives som
       ("/merges", merge_json(audit.project, launch.project)),
     ][kind]
     _ = refile(path, request, reason)
-    expect pair.readers(reason) == (at_acme, at_bolt)
-  })
-}
-
-test "only their own client reads a reason that quotes notes which didn't cross" {
-  (reason, at_acme, at_bolt) =
-    each(("Not for the year end", true, false), ("Goes with the new factory", false, true))
-  with_pair(pair => {
-    _ = refile("/moves", move_json([1], pair.launch.project), reason)
-    expect pair.readers(reason) == (at_acme, at_bolt)
+    expect pair.readers(reason) == (false, false)
   })
 }
 
@@ -86,13 +79,12 @@ test "a reason doesn't pass on the notes of the other side's new entry" {
   with_pair(pair => {
     request = `{"entries":[{"id":1,"notes":"Site visit"}],"project_id":2}`
     _ = refile("/moves", request, reason)
-    expect pair.readers(reason) == (false, true)
+    expect pair.readers(reason) == (false, false)
   })
 }
 
 test "a later reason within one client doesn't give away an earlier move" {
-  (reason, is_shown) =
-    each(("Rate agreed", true), ("As for Acme", false), ("For the secret merger", false))
+  reason = each("Rate agreed", "As for Acme", "For the secret merger")
   kind = each(0..3)
   with_pair(pair => {
     launch = pair.launch
@@ -103,13 +95,17 @@ test "a later reason within one client doesn't give away an earlier move" {
       ("/splits", halves_json(6, 40, [(launch, ""), (launch, "")])),
     ][kind]
     _ = refile(path, request, reason)
-    expect reads(pair.bo, launch, reason) == is_shown
+    expect not reads(pair.bo, launch, reason)
   })
 }
 
 test "the client who lost the work isn't told where it went by a reason for their other work" {
-  (reason, is_shown) =
-    each(("Now that Bolt's hours are out", false), ("Acme's year end, as at Cove", true))
+  (reason, is_shown) = each(
+    ("Now that Bolt's hours are out", false),
+    ("They're slow to pay", false),
+    ("Like the new factory", true),
+    ("Acme's year end, as at Cove", true),
+  )
   with_pair(pair => {
     _ = (move_entry(1, pair.launch.project), add_client("Cove"))
     _ = refile("/rate-changes", rate_json(pair.audit, 100), reason)
@@ -131,20 +127,23 @@ test "a change of name or notes doesn't bring a reason out, whether it's before 
   (reason, is_renamed_first) = each(("To Bolt", true), ("To Bolt", false), ("Slow to pay", false))
   with_pair(pair => {
     if is_renamed_first { change_client(pair.launch, "name", "Zinc") }
-    _ = refile("/moves", move_json([1], pair.launch.project), reason)
+    _ = move_entry(1, pair.launch.project)
+    _ = refile("/rate-changes", rate_json(pair.audit, 100), reason)
     change_client(pair.launch, "name", "Dune")
     change_client(pair.launch, "notes", "")
-    expect pair.readers(reason) == (false, true)
+    expect not reads(pair.ann, pair.audit, reason)
   })
 }
 
 test "a reason that's kept back isn't replaced by an earlier or a later one" {
   with_pair(pair => {
-    _ = refile("/rate-changes", rate_json(pair.audit, 6000), "Halved")
-    _ = refile("/moves", move_json([4], pair.launch.project), "To Bolt")
-    _ = refile("/moves", move_json([6], pair.audit.project), "Back")
-    expect explained(pair.ann, pair.audit.client)[3..]
-      == [(4500, some("Halved")), (-4500, none), (4500, some("Back"))]
+    _ = move_entry(1, pair.launch.project)
+    for (rate, reason) in [(6000, "Halved"), (9000, "As for Bolt"), (12_000, "Back")] {
+      _ = refile("/rate-changes", rate_json(pair.audit, rate), reason)
+    }
+
+    expect explained(pair.ann, pair.audit.client)[2..6]
+      == [(4500, some("Halved")), (-4500, none), (6750, none), (-6750, some("Back"))]
   })
 }
 
@@ -290,9 +289,11 @@ test "older reasons reach no client until they've been screened, whatever cuts a
   set_time_limit(5m)
   with_pair(pair => {
     Pair { audit, launch, ann, bo } = pair
-    _ = refile("/splits", halves_json(1, 40, [(audit, ""), (audit, "")]), "Half may be Bolt's")
+    _ = refile("/splits", halves_json(1, 40, [(audit, ""), (audit, "")]), "Two meetings")
     _ = refile("/moves", move_json([4], launch.project), "To Bolt")
     _ = refile("/moves", move_json([5], launch.project), "Wrong client")
+    _ = refile("/rate-changes", rate_json(audit, 9000), "As for Bolt")
+    _ = refile("/rate-changes", rate_json(audit, 6000), "Halved")
     change_client(launch, "name", "Zinc")
     forget_readers()
     expect (explained(ann, 1) + explained(bo, 2)).all(((_, reason)) => reason is none)
@@ -302,17 +303,18 @@ test "older reasons reach no client until they've been screened, whatever cuts a
     kill()
     start([])
     expect explained(ann, 1).map(((_, reason)) => copy reason)
-      == [none, none, none, none, some("Wrong client")]
-    expect explained(bo, 2) == [(2700, some("To Bolt")), (2700, some("Wrong client"))]
+      == [none, none, none, none, none, none, none, some("Halved"), some("Halved")]
+    expect explained(bo, 2) == [(2700, none), (2700, none)]
   })
 }
 
 test "a restart doesn't decide again who reads a reason" {
   with_pair(pair => {
-    _ = refile("/moves", move_json([1], pair.launch.project), "Slow to pay")
+    _ = move_entry(1, pair.launch.project)
+    _ = refile("/rate-changes", rate_json(pair.audit, 100), "Slow to pay")
     change_client(pair.launch, "notes", "")
     kill()
     start([])
-    expect pair.readers("Slow to pay") == (false, true)
+    expect not reads(pair.ann, pair.audit, "Slow to pay")
   })
 }

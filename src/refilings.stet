@@ -174,6 +174,15 @@ pub fn submit(
   claim before reasons.screen(_, _, _, screened) { screened == reason and insert returned _ }
   claim if succeeds and not is_preview and not reason.is_empty() { reasons.screen returned _ }
 
+  // A crossing that's saved takes back earlier reasons, even if it has none. Nothing else does.
+  claim if succeeds and not is_preview and replacing.is_crossing(steps) {
+    reasons.withhold_history returned _
+  }
+
+  claim before reasons.withhold_history(_, _, _) {
+    not is_preview and replacing.is_crossing(steps) and insert returned _
+  }
+
   outcomes = outcomes_of(steps)
   involved = replacing.involved_clients(steps)
   drafts = drafts_in(steps)
@@ -221,6 +230,10 @@ pub fn submit(
   insert(editor, edit tx, postings.post_all(outcomes, stamps, entry_ids))
   if not reason.is_empty() {
     reasons.screen(editor.screener(), edit tx, summary.id, reason)
+  }
+
+  if is_crossing {
+    reasons.withhold_history(editor.screener(), edit tx, [summary.id])
   }
 
   :saved(find(editor.viewer(), edit tx, summary.id))

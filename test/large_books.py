@@ -62,6 +62,15 @@ def add_job(name, rate_cents):
     return client, project, call("POST", f"/projects/{project}/categories", category)["id"]
 
 
+def add_contact(client):
+    account = call("POST", "/accounts", {"name": "Contact", "role": "client", "client_id": client})
+    return call("POST", f"/accounts/{account['id']}/token")["token"]
+
+
+def reasons(path, token):
+    return {item.get("reason") for item in timed("GET", path, token=token)["items"]}
+
+
 def totals(client):
     return timed("GET", f"/statement?client_id={client}")["totals"]
 
@@ -115,6 +124,8 @@ def check_large_books():
     raised = refile("/rate-changes", {**rate, "rate_cents": 24_000})
     assert (raised["credited_cents"], raised["charged_cents"]) == (-200 * minutes, 400 * minutes)
     assert refile("/rate-removals", rate)["charged_cents"] == 200 * minutes
+    first_credits, at_acme = f"/corrections?invoice_id={invoice['id']}", add_contact(acme)
+    assert reasons(first_credits, at_acme) == {REASON}
 
     _, other_project, other_category = add_job("Dune", 100)
     merge = while_recording(
@@ -125,17 +136,17 @@ def check_large_books():
     assert timed("GET", f"/refilings/{merge['id']}") == merge
     assert timed("GET", f"/invoices/{invoice['id']}") == invoice
     assert totals(acme)["billed_cents"] == 0
+    assert reasons(first_credits, at_acme) == {None} and reasons(first_credits, TOKEN) == {REASON}
 
     # A client reads on from their statement, and finds every entry and none of the notes.
-    account = call("POST", "/accounts", {"name": "Bo", "role": "client", "client_id": bolt})
-    token = call("POST", f"/accounts/{account['id']}/token")["token"]
+    token = add_contact(bolt)
     statement = timed("GET", "/statement", token=token)
     for name in ["entries", "corrections"]:
         page, seen = statement[name], []
         while True:
             assert "Confidential" not in str(page) and "Acme" not in str(page)
             if name == "corrections":
-                assert all(item["reason"] == REASON for item in page["items"])
+                assert all("reason" not in item for item in page["items"])
             seen += [item["id"] for item in page["items"]]
             if not page.get("next"):
                 break
@@ -159,7 +170,7 @@ def check_large_books():
     assert (at_bolt["minutes"], at_bolt["billed_cents"]) == (999, 100 * 999)
     assert (at_cove["minutes"], at_cove["billed_cents"]) == (minutes - 999, 300 * (minutes - 999))
 
-    # The notes that this reason quotes are one among all of Acme's, several refilings ago.
+    # This work was Acme's several refilings ago, so Bolt isn't shown a reason with their notes.
     change = {"category_id": bolt_advice, "rate_cents": 1, "starts_on": "2027-01-01"}
     timed("POST", "/rate-changes", {**change, "reason": f"See {notes[-1]}"})
     assert "reason" not in timed("GET", "/corrections", token=token)["items"][0]
