@@ -174,12 +174,34 @@ test "a client's whole name doesn't get past a move by how it's typed" {
     ("東芝", "Q1東芝の監査"),
     ("Sony", "Ｓｏｎｙの監査"),
     ("Işık", "IŞIK"),
+    ("Ørsted", "From Orsted"),
+    ("Łódź", "From Lodz"),
+    ("Maersk", "From Mærsk"),
+    ("O2", "From O₂"),
+    ("O₂", "From O2"),
+    ("أرامكو", "ارامكو"),
   )
   with_server(() => {
     _ = (add_entry(add_job(add_client(name), "Audit", 12_000, 15, "up"), 50), bolt_launch())
     request = `{"entries":[{"id":1,"notes":"NOTES"}],"project_id":2}`.replace("NOTES", notes)
     reply = consultant().post("/moves", request)
     expect reply.status() == 422 and reply.text_at("code") == "names_other_client"
+  })
+}
+
+test "a name doesn't get past a move by being joined to a word or a number" {
+  (notes, status) = each(
+    ("See BoltLaunch.xlsx", 422),
+    ("fromBolt", 422),
+    ("Bolt2026", 422),
+    ("Trip to Bolton", 201),
+    ("A thunderbolt", 201),
+  )
+  with_server(() => {
+    _ = (acme_audit(), add_entry(bolt_launch(), 50))
+    request = `{"entries":[{"id":1,"notes":"NOTES"}],"project_id":1}`.replace("NOTES", notes)
+    reply = consultant().post("/moves", request)
+    expect reply.status() == status and reply.contains("names_other_client") == (status == 422)
   })
 }
 

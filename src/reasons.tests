@@ -165,6 +165,21 @@ test "two clients don't become each other's other side when a third refiles the 
   })
 }
 
+test "a reason for work that never crossed doesn't name the other side by how it's typed" {
+  (name, naming) = each(
+    ("AT&T Inc.", "As for AT&T"),
+    ("McDonald's Corp", "As for McDonalds"),
+    ("Ørsted", "As for Orsted"),
+    ("Bolt", "See BoltLaunch.xlsx"),
+  )
+  shown: Text? = each(none, some("This was tax work"))
+  with_invoiced_audit((audit, tax, readers) => {
+    _ = move_entry(add_entry(add_job(add_client(name), "Work", 100, 1, "up"), 10), audit.project)
+    _ = refile("/moves", move_json([1], tax.project), shown else naming)
+    expect explained(readers[0], 1) == [(-12_000, shown), (7200, shown)]
+  })
+}
+
 // ## Crossings
 
 test "the reason of a crossing, and of what follows it, is for staff alone" {
