@@ -104,6 +104,58 @@ test "a name is found however its words are typed and joined" (
   expect not mentions("From {typed[0]}x{typed[1..].join("")} (call)", name)
 }
 
+// Two ways to write the same part of a name.
+table Alike     | special: Str | plain: Str {
+  o_slash       | "Ø"          | "O"
+  o_slash_acute | "Ǿ"          | "O"
+  l_stroke      | "Ł"          | "L"
+  d_stroke      | "Đ"          | "D"
+  ash           | "Æ"          | "AE"
+  ethel         | "Œ"          | "OE"
+  subscripts    | "₀₁₂₃₄₅₆₇₈₉" | "0123456789"
+  hamza_above   | "\u{623}"    | "\u{627}"
+  hamza_below   | "\u{625}"    | "\u{627}"
+  madda         | "\u{622}"    | "\u{627}"
+}
+
+data Letter { alike: Alike, is_stored_plain: Bool, is_typed_plain: Bool, typing: Typing }
+
+fn Alike.written(self, is_plain: Bool) -> Str {
+  if is_plain { @plain } else { @special }
+}
+
+test "a name is found whichever of its letters are stored or typed plainly" (
+  first: Letter,
+  rest: List<Letter>,
+) {
+  letters = [first] + rest.first_items(5)
+  name = letters.map(each => each.alike.written(each.is_stored_plain)).join("")
+  typed = letters.map(each => each.typing.of(each.alike.written(each.is_typed_plain)))
+  expect mentions("From {typed.join("")}", name) and hints_at("As for {typed.join("")}", name)
+  expect not mentions("From {typed[1..].join("")}", name)
+}
+
+table Class | samples: Str {
+  small     | "aéøßæｚ"
+  capital   | "AÉØẞÆＺ"
+  digit     | "07₂９"
+}
+
+test "a word ends just where a letter meets a digit, or a capital follows a small letter" {
+  (left, right) = (each(Class.all), each(Class.all))
+  ends = (left == :digit) != (right == :digit) or (left == :small and right == :capital)
+  for a in left.samples.chars {
+    for b in right.samples.chars {
+      for name in ["bol{a}", "{b}olt"] {
+        expect mentions("bol{a}{b}olt", name) == ends
+        expect hints_at("bol{a}{b}olt", "{name} Works") == ends
+      }
+
+      expect mentions("bol{a}{b}olt", unicode.lower("bol{a}{b}olt"))
+    }
+  }
+}
+
 test "any name that can be seen is found as it's stored" (name: Text) {
   is_visible =
     name.char_list().any(c => unicode.is_letter(c) and not unicode.is_default_ignorable(c))
@@ -134,7 +186,21 @@ test hints_at {
   "A call", "Plan A"                          => false
   "For A&M", "A&M"                            => true
   "For The Co", "The Co"                      => true
+  "Attend at ten", "AT&T Inc."                => false
+  "For Acme LLC", "Bolt L.L.C."               => false
+  "As for C&O", "C&O Railway"                 => true
+  "A call", "A+ Tutors"                       => false
+  "A launch", "BoltLaunch Ltd"                => false
   "Bolted on", "Bolt Works"                   => false
+}
+
+test "a reason has a word of a name whatever punctuation is inside it, typed or not" {
+  pieces = each("AT T", "B Q", "I B M", "McDonald s", "L Oréal", "Coca Cola").words().list()
+  (stored, typed) = (each("&", ".", "-", "'", "\u{2019}"), each("", "&", ".", "'"))
+  name = "The {pieces.join(stored)}\u{a0}Group, Inc."
+  text = "As for {pieces.join(typed)}, today"
+  expect hints_at(text, name) and hints_at(unicode.lower(text), name)
+  expect not mentions(text, name)
 }
 
 fn quotes(reason: Str, notes: Str) -> Bool { has_notes(folded(reason), notes) }
