@@ -39,7 +39,7 @@ None.
 - In older books, each entry's other sides are worked out again from its history. Notes that were already saved stay as they are.
 - Rule 11 follows each entry's own history. One such entry hides the reason on all of its refiling's corrections, but not the earlier or later reasons of that refiling's other entries. Every entry in a crossing counts, even one that stays with its client, is open, or is later withdrawn or moved back.
 - No refiling is refused for what its reason says. Beyond rule 11, a client's corrections just have no `reason` if it has either of these:
-  - The name of a client who has been on the other side of any of their refilings, as it's spelled now or on an invoice. One word of it is enough, other than a single letter or a word such as "the" or "Ltd".
+  - The name of a client who has been on the other side of any of their refilings, as it's spelled now or on an invoice. One word of it is enough, other than a single letter or a word such as "the" or "Ltd". A word with punctuation inside counts with or without it, unless it would then be one of those: "C&O" counts for C&O Railway, and "Co" doesn't.
   - That client's notes, if they're quoted whole, or for their first 40 characters.
 - A reason is searched when it's saved. Later names, notes and moves of other work don't change who reads it.
 - When older books are first opened, their reasons are searched too, for names and notes as they are then. One that was hidden stays so. One that was shown is searched only for clients who were the other side before it was saved.

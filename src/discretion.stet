@@ -52,14 +52,25 @@ fn refuse_names(drafts: [Draft], clients: [Named]) {
 // Words that don't tell which client is meant.
 const common_words: Str = "an and at by co for gmbh in inc llc llp ltd of on plc the to"
 
+fn is_common(word: [Char]) -> Bool {
+  common_words.words().any(common => common.char_list() == word)
+}
+
 // Finds the whole name, or a word of it that may stand for it, as Dune does for Dune Holdings.
 pub fn has_part_of_name(text: [Char], name: Str) -> Bool {
   whole = folded_name(name)
-  has_name(text, whole) or whole.split_where(c => c.is_space()).any(word => {
-    word.size > 1
-      and not common_words.words().any(common => common.char_list() == word)
-      and has_name(text, word)
-  })
+  words = whole.split_where(c => c.is_space())
+  has_name(text, whole)
+    or words.any(word => word.size > 1 and not is_common(word) and has_name(text, word))
+    or unicode.words(name).any(word => has_punctuated(text, unicode.trim_where(word, is_sign)))
+}
+
+// Finds a word that has signs inside it, as AT&T does. They needn't be typed, unless it would be a
+// common word without them, as C&O would.
+fn has_punctuated(text: [Char], word: Str) -> Bool {
+  pieces = folded_name(word)
+  joined = pieces.filter(c => not c.is_space())
+  joined != pieces and has_name(text, if is_common(joined) { folded(word) } else { pieces })
 }
 
 // Longer notes are known by how they begin, so one more character than this is enough to search by.
@@ -74,21 +85,46 @@ pub fn has_notes(text: [Char], notes: Str) -> Bool {
 }
 
 // Letters and digits lose their case, accents and width. Signs stay as they are, or the ™ after a
-// name would become two more of its letters.
+// name would become two more of its letters. Where a capital follows a small letter, a zero-width
+// space is put between them. It ends a word of a text, and a name loses it again.
 pub fn folded(text: Str) -> List<Char> {
-  var plain = ""
+  var divided = "", follows_small = false
+  for c in without_accents(text).chars {
+    if follows_small and unicode.is_upper(c) { divided.push_char('\u{200b}') }
+    divided.push_char(c)
+    follows_small = unicode.is_lower(c)
+  }
+
+  var plain = List<Char>()
+  for c in unicode.name_key(divided).chars {
+    match c {
+      'ı' => plain.push('i')  // Turkish has a dotless ı, whose capital is I.
+      'ø' => plain.push('o')
+      'ł' => plain.push('l')
+      'đ' => plain.push('d')
+      'æ' => plain.extend(['a', 'e'])
+      'œ' => plain.extend(['o', 'e'])
+      '\u{622}' | '\u{623}' | '\u{625}' => plain.push('\u{627}')  // Alef loses its madda or hamza.
+      else => plain.push(c)
+    }
+  }
+
+  plain
+}
+
+fn without_accents(text: Str) -> Text {
+  var bare = ""
   for c in text.chars {
     if Int(c) < 0x80 or is_sign(c) {
-      plain.push_char(c)
+      bare.push_char(c)
     } else {
       for part in unicode.nfkd("{c}").chars {
-        if not is_accent(part) { plain.push_char(part) }
+        if not is_accent(part) { bare.push_char(part) }
       }
     }
   }
 
-  // Turkish has a dotless ı, whose capital is I.
-  unicode.name_key(plain).char_list().map(c => if c == 'ı' { 'i' } else { c })
+  bare
 }
 
 // A name's signs only divide its words, unless it would be next to nothing without them, as A+ is.
@@ -142,6 +178,7 @@ fn is_sign(c: Char) -> Bool {
     :uppercase_letter | :lowercase_letter | :titlecase_letter | :decimal_number => false
     :other_letter | :nonspacing_mark | :spacing_mark => unicode.is_default_ignorable(c)
     :modifier_letter => c < '\u{3000}'  // such as the apostrophe ʼ, but not Japanese ー
+    :other_number => c is not '₀'..='₉'
     else => true
   }
 }
@@ -149,9 +186,9 @@ fn is_sign(c: Char) -> Bool {
 // Those of Latin, Greek and Cyrillic. In other scripts, a mark may be a vowel.
 fn is_accent(c: Char) -> Bool { c is '\u{300}'..='\u{36f}' }
 
-// Only ASCII counts, so that a name is still found in a script that has no spaces.
+// A word is a run of letters, or of digits. Only ASCII counts, so that a name is still found in a
+// script that has no spaces.
 fn is_inside_word(text: [Char], at: Int) -> Bool {
-  is_word_char(text.get(at - 1)) and is_word_char(text.get(at))
+  (text.get(at - 1), text.get(at)) is (some('a'..='z'), some('a'..='z'))
+    | (some('0'..='9'), some('0'..='9'))
 }
-
-fn is_word_char(c: Char?) -> Bool { c is some('a'..='z' | '0'..='9') }

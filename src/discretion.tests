@@ -17,7 +17,8 @@ test mentions {
   "for acme\n  ltd.", "Acme Ltd" => true
   "Bolted on, for Bolt", "Bolt"  => true
   "Bolted on a deadbolt", "Bolt" => false
-  "DEADBOLT, BOLT2", "Bolt"      => false
+  "DEADBOLT", "Bolt"             => false
+  "BOLT2", "Bolt"                => true
   "Für MÜLLER", "Müller"         => true
   "東芝の監査", "東芝"           => true
   "", "Acme"                     => false
