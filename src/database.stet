@@ -305,17 +305,16 @@ pub Migrations is db.Schema {
       """
         do $$
         declare
-          traced_id bigint;
+          steps bigint[];
         begin
-          for traced_id in select id from refiling order by id loop
+          for steps in
+            select array_agg(id) from replacement group by refiling_id order by refiling_id
+          loop
             with touched as (
-              select replacement.id as step, client_id, involved_client_ids || client_id as ids
-              from replacement join entry on replaced_in = replacement.id
-              where refiling_id = traced_id
+              select replaced_in as step, client_id, involved_client_ids || client_id as ids
+              from entry where replaced_in = any(steps)
               union all
-              select replacement.id, client_id, array[client_id]
-              from replacement join entry on made_in = replacement.id
-              where refiling_id = traced_id
+              select made_in, client_id, array[client_id] from entry where made_in = any(steps)
             ), traced as (
               select step,
                 case when (select count(distinct client_id) > 1 from touched)
@@ -325,7 +324,8 @@ pub Migrations is db.Schema {
               from touched, unnest(ids) involved_id group by step
             )
             update entry set involved_client_ids = ids from traced
-            where made_in = step and not (involved_client_ids @> ids and involved_client_ids <@ ids);
+            where made_in = any(steps) and made_in = step
+              and not (involved_client_ids @> ids and involved_client_ids <@ ids);
           end loop;
         end $$
         """,

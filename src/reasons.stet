@@ -4,7 +4,6 @@
 // no client reads it. A reason that's kept back stays so, even if a client is renamed.
 import sql { Row, Rows }
 import server/db { Tx }
-import server/row
 import ./access { ClientId, RefilingId, Refilings, Screener }
 import ./discretion { has_notes, has_part_of_name }
 
@@ -64,14 +63,24 @@ pub fn screen(screener: Screener, edit tx: Tx, id: RefilingId, reason: Str) {
 }
 
 // Takes back the reasons of these crossings, and of each refiling that led to one of their entries.
-// It goes by replacements, since a refiling's other entries have pasts of their own.
+// It goes by replacements, since a refiling's other entries have pasts of their own. Postgres plans
+// a recursive query for this as a scan of all entries.
 pub fn withhold_history(screener: Screener, edit tx: Tx, crossing_ids: [RefilingId]) {
-  ids = tx.all<RefilingId>("""
-    with recursive past (id) as (
-      select id from {screener.replacements()} where refiling_id = any({crossing_ids})
-      union select entry.made_in from past join {screener.entries()} on entry.replaced_in = past.id)
-    select distinct refiling_id from {screener.replacements()} join past on past.id = replacement.id
-    """)
+  replacements = screener.replacements()
+  var past = Set<Int>()
+  var found = tx.all<Int>("select id from {replacements} where refiling_id = any({crossing_ids})")
+  while not found.is_empty() {
+    past.extend(found)
+    found = tx.all<Int>("""
+      select distinct made_in from {screener.entries()}
+      where replaced_in = any({found}) and made_in is not null
+      """)
+    found.retain(id => not past.has(id))
+  }
+
+  ids = tx.all<RefilingId>(
+    "select distinct refiling_id from {replacements} where id = any({past.keys()})"
+  )
   screener.withhold(edit tx, ids)
 }
 
@@ -109,16 +118,15 @@ fn decide(
   reason: Str,
   crossings: Rows<Refilings>,
 ) {
-  replacements = screener.replacements().where("refiling_id = {id}")
-  has_crossed = row.required(tx.one<Bool>("""
-    select count(*) > 0 from {screener.entries()}
-    where cardinality(involved_client_ids) > 1 and made_in in (select id from {replacements})
-    """))
-  if has_crossed { return screener.withhold(edit tx, [id]) }
+  replacement_ids = tx.all<Int>("select id from {screener.replacements()} where refiling_id = {id}")
+  side_counts = tx.all<Int>("""
+    select distinct cardinality(involved_client_ids) from {screener.entries()}
+    where made_in = any({replacement_ids})
+    """)
+  if side_counts.any(count => count > 1) { return screener.withhold(edit tx, [id]) }
 
   corrected = tx.all<ClientId>("""
-    select distinct client_id from {screener.lines()}
-    where replacement_id in (select id from {replacements})
+    select distinct client_id from {screener.lines()} where replacement_id = any({replacement_ids})
     """)
   all_sides = tx.all<Sides>("""
     select distinct side_ids as client_ids from {crossings} where side_ids && {corrected}::bigint[]
