@@ -6,7 +6,7 @@ import server/test_db
 import ./helpers {
   Job, acme_audit, add_bookkeeper, add_entry, as_preview, bolt_launch, combination_json, consultant,
   entry_json, fake_keys, halves_json, issue_invoice, keep_the_turn, merge_json, move_json,
-  rate_json, with_server,
+  add_contact, explained, rate_json, with_reason, with_server,
 }
 
 with scenarios
@@ -123,6 +123,20 @@ test "work that's recorded during a preview doesn't take the rate that's preview
     request = as_preview(rate_json(audit, 15_000, "2027-01-01"))
     replies = at_once(("/rate-changes", request), ("/entries", entry_json(audit, 60)))
     expect replies[0].status() == 200 and replies[1].int_at("amount_cents") == 12_000
+  })
+}
+
+test "a reason that's given while its work crosses reaches neither client, whichever is first" {
+  with_server(() => {
+    (audit, launch) = (acme_audit(), bolt_launch())
+    _ = (add_entry(audit, 50), issue_invoice(audit.client))
+    repriced = each(audit, launch)
+    change = with_reason(rate_json(repriced, 100), "Rate agreed late")
+    replies = at_once(("/rate-changes", change), ("/merges", merge_json(1, 2)))
+    was_merged_first = repriced == audit and replies[1].int_at("id") == 1
+    expect replies.map(reply => reply.status()) == [if was_merged_first { 409 } else { 201 }, 201]
+    shown = explained(add_contact("ann", 1), 1) + explained(add_contact("bo", 2), 2)
+    expect shown.size >= 2 and shown.all(((_, reason)) => reason is none)
   })
 }
 

@@ -166,3 +166,20 @@ test "in older books, a client still reads the reason for a move between their o
     expect explained(add_contact("ann", 1), 1) == [(-50, some(why)), (50, some(why))]
   })
 }
+
+test "a reason that an older build showed, though it named the other side, is taken back" {
+  var books = moved_together(true)
+  books.entries += [
+    OldEntry { project: 1, replaced_in: 3 },
+    OldEntry { project: 2, made_in: 3, involved: [1] },
+  ]
+  books.replacements.push(2)
+  books.refilings.push(OldRefiling {
+    reason: each("As for Cove", "See BoltLaunch.xlsx"),
+    readers: [1],
+  })
+
+  with_old_books(books, () => {
+    expect explained(add_contact("ann", 1), 1) == [(-50, none), (-50, none), (50, none)]
+  })
+}
