@@ -41,7 +41,7 @@ None.
 - No refiling is refused for what its reason says. Beyond rule 11, a client's corrections just have no `reason` if it has either of these:
   - The name of a client who has been on the other side of any of their refilings, as it's spelled now or on an invoice. One word of it is enough, other than a single letter or a word such as "the" or "Ltd". A word with punctuation inside counts with or without it, unless it would then be one of those: "C&O" counts for C&O Railway, and "Co" doesn't.
   - That client's notes, if they're quoted whole, or for their first 40 characters.
-- A reason is searched when it's saved. Later names, notes and moves of other work don't change who reads it.
+- A reason is searched when it's saved. Later names, notes and moves of other work don't change who reads it, so a client keeps "As for Bolt" if Bolt only becomes their other side afterward.
 - When older books are first opened, their reasons are searched too, for names and notes as they are then. One that was hidden stays so. One that was shown is searched only for clients who were the other side before it was saved.
 - Only notes that are written during or after a refiling, on its entries, are checked for names. A client's own project names, category names and earlier notes aren't. So work that's moved from Acme to Bolt's project "Acme rollout" shows that name on Bolt's correction, for good.
 - There's no list of a client's short or former names. New notes can say "Dune" for Dune Holdings, or repeat the old notes.

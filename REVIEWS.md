@@ -1,5 +1,7 @@
 # Reviews
 
+The six bugs in the reviews of 7a9c801 and 3aac497 have since been fixed, and the owner has settled their questions.
+
 ## 2027-01-07, of 7a9c801
 I found three bugs, all in what a client may read after a move. I found none in minutes, money or invoices.
 
