@@ -220,6 +220,12 @@ test "long notes are found by how they begin, wherever that ends" {
   expect not quotes("See: {padded.first_chars(38)}", padded)
 }
 
+test "notes aren't lost among the blanks around them" {
+  expect quotes("See N (call)", "N{each("\n", "\u{200b}").repeat(42)}")
+  expect quotes("They're slow to pay", "{" ".repeat(42)}Slow to pay")
+  expect not quotes("A new slot", "Slow{" ".repeat(42)}")
+}
+
 test "any notes that begin with a letter are found as they're stored" (rest: Text, times: u8) {
   notes = "N{rest.repeat(1 + Int(times) % 8)}"
   expect quotes("See {notes} (call)", notes)
