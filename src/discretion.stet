@@ -76,12 +76,13 @@ fn has_punctuated(text: [Char], word: Str) -> Bool {
 // Longer notes are known by how they begin, so one more character than this is enough to search by.
 const opening_size = 40
 
-pub fn has_notes(text: [Char], notes: Str) -> Bool {
+pub fn has_notes(text: [Char], stored: Str) -> Bool {
+  notes = unicode.trim(stored)
   opening = folded_name(notes.first_chars(opening_size + 1))
   if notes.char_count() <= opening_size { return has_name(text, opening) }
 
-  // The last character may have been cut off from its marks.
-  has_name(text, opening.first_items(max(opening.size - 1, 0)), may_go_on: true)
+  // The last character may have been cut off from its marks, so it's left out, unless it's alone.
+  has_name(text, opening.first_items(max(opening.size - 1, 1)), may_go_on: true)
 }
 
 // Letters and digits lose their case, accents and width. Signs stay as they are, or the ™ after a
