@@ -1,9 +1,9 @@
 import keys
 import server/scenarios { TestClient }
 import ./helpers {
-  acme_audit, add_contact, add_entry, bolt_launch, consultant, fake_keys, issue_invoice, move_entry,
-  set_rate, with_server, Job, add_job, add_bookkeeper, explained, refile, move_json, merge_json,
-  rate_json, removal_json, combination_json, as_preview, with_reason, with_invoiced_audit,
+  acme_audit, add_contact, add_entry, as_preview, bolt_launch, combination_json, consultant,
+  explained, fake_keys, issue_invoice, merge_json, move_entry, move_json, rate_json, refile,
+  removal_json, set_rate, split_json, with_invoiced_audit, with_reason, with_server,
 }
 
 with scenarios
@@ -86,9 +86,8 @@ test "a change of rate gives its reason, and a removal that has none gives none"
 
 test "a split gives its reason to each part, and an empty reason is left out" {
   with_invoiced_audit((audit, _, readers) => {
-    split = `{"entry_id":1,"parts":[{"minutes":20,"notes":""},{"minutes":30,"notes":""}]}`
     why = "Two meetings"
-    _ = refile("/splits", split, why)
+    _ = refile("/splits", split_json(1), why)
     _ = refile("/combinations", combination_json([2, 3], audit, ""), "")
     expect_shown(readers, [
       (-12_000, why),

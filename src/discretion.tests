@@ -3,7 +3,7 @@ import unicode
 import server/scenarios
 import ./helpers {
   acme_audit, add_client, add_contact, add_entry, add_job, bolt_launch, consultant, fake_keys,
-  issue_invoice, move_entry, with_server,
+  issue_invoice, move_entry, move_json, with_invoiced_audit, with_server,
 }
 
 with scenarios
@@ -327,5 +327,22 @@ test "notes can't name a client whose entry is elsewhere in the same move" {
 
     expect staff.post("/moves", request.replace("NAME", "Bolt")).status() == 201
     expect staff.patch("/entries/4", `{"notes":"Acme"}`).text_at("code") == "names_other_client"
+  })
+}
+
+test "a move within one client checks notes against all its other sides, and passes none along" {
+  with_invoiced_audit((audit, tax, _) => {
+    (staff, notes) = (consultant(), `"notes":"Like Bolt"`)
+    crossed = move_entry(add_entry(bolt_launch(), 10, day: "2026-06-04"), audit.project)
+    request = move_json([crossed, 1], tax.project)
+    refused = staff.post("/moves", request.replace(`"id":1`, `"id":1,` + notes))
+    expect refused.status() == 422 and refused.text_at("code") == "names_other_client"
+
+    moved = staff.post("/moves", request)
+    expect moved.status() == 201
+    for at, status in [422, 200] {
+      id = moved.int_at("replacements.{at}.new_entry_ids.0")
+      expect staff.patch("/entries/{id}", "\{{notes}}").status() == status
+    }
   })
 }

@@ -220,6 +220,12 @@ pub fn halves_json(entry_id: Int, minutes: Int, halves: [(Job, Str)]) -> Text {
   "\{\"entry_id\":{entry_id},\"parts\":[{parts.join(",")}]}"
 }
 
+// Splits an entry of 50 minutes in place, into 20 and 30.
+pub fn split_json(entry_id: Int) -> Text {
+  parts = `[{"minutes":20,"notes":""},{"minutes":30,"notes":""}]`
+  "\{\"entry_id\":{entry_id},\"parts\":{parts}}"
+}
+
 // Combines entries into a job's advice.
 pub fn combination_json(entry_ids: [Int], job: Job, notes: Str) -> Text {
   json.object()

@@ -4,9 +4,9 @@ import tasks
 import server/scenarios { Reply }
 import server/test_db
 import ./helpers {
-  Job, acme_audit, add_bookkeeper, add_entry, as_preview, bolt_launch, combination_json, consultant,
-  entry_json, fake_keys, halves_json, issue_invoice, keep_the_turn, merge_json, move_json,
-  add_contact, explained, rate_json, with_reason, with_server,
+  Job, acme_audit, add_bookkeeper, add_contact, add_entry, as_preview, bolt_launch,
+  combination_json, consultant, entry_json, explained, fake_keys, halves_json, issue_invoice,
+  keep_the_turn, merge_json, move_json, rate_json, with_invoiced_audit, with_reason, with_server,
 }
 
 with scenarios
@@ -174,5 +174,25 @@ test "whatever fails, a move that's sent again is made once, and whole" {
     expect staff.post("/moves", request).status() == 201
     expect staff.get("/corrections").int_at("items.size") == 2
     expect total(audit.client, "billed_cents") == 0 and total(launch.client, "billed_cents") == 7200
+  })
+}
+
+test "a key is used up by the first request that's saved, and lasts for a day" {
+  with_invoiced_audit((audit, tax, _) => {
+    (staff, launch) = (consultant().with_header("idempotency-key", "k"), bolt_launch())
+    refused = staff.post("/moves", move_json([1], audit.project))
+    expect refused.status() == 409 and refused.text_at("code") == "already_there"
+    expect staff.post("/moves", move_json([1], tax.project)).status() == 201
+
+    onward = move_json([2], launch.project)
+    for delay in [1s, 23h + 55m] {
+      scenarios.move_clock(delay)
+      reused = staff.post("/moves", onward)
+      expect reused.status() == 409 and reused.text_at("code") == "key_reused"
+      expect explained(consultant(), launch.client).is_empty()
+    }
+
+    scenarios.move_clock(10m)
+    expect staff.post("/moves", onward).status() == 201
   })
 }

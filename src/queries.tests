@@ -3,8 +3,8 @@ import keys
 import server/scenarios
 import server/test_db
 import ./helpers {
-  acme_audit, add_contact, add_entry, bolt_launch, consultant, fake_keys, issue_invoice, move_json,
-  rate_json, with_server, every_write, prepare_every_write,
+  acme_audit, add_contact, add_entry, bolt_launch, consultant, every_write, fake_keys,
+  issue_invoice, move_json, prepare_every_write, rate_json, with_invoiced_audit, with_server,
 }
 
 with scenarios
@@ -33,6 +33,15 @@ test "a misspelled or empty filter doesn't list every client's rows" {
     }
 
     expect consultant().get("/entries?client_id=1&limit=1").int_at("items.size") == 1
+  })
+}
+
+test "a read of one row ignores its query string" {
+  with_invoiced_audit((_, _, _) => {
+    for path in ["/entries/1", "/invoices/1"] {
+      reply = consultant().get("{path}?client=9")
+      expect reply.status() == 200 and reply.body == consultant().get(path).body
+    }
   })
 }
 

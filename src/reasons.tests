@@ -7,9 +7,10 @@ import server/scenarios { TestClient, kill, start }
 import server/test_db
 import ./database
 import ./helpers {
-  Job, acme_audit, add_client, add_contact, add_entry, add_job, bolt_launch, combination_json,
-  consultant, explained, fake_keys, halves_json, issue_invoice, merge_json, move_entry, move_json,
-  preview, rate_json, refile, removal_json, set_rate, with_invoiced_audit, with_server,
+  Job, acme_audit, add_client, add_contact, add_entry, add_job, add_project, bolt_launch,
+  combination_json, consultant, explained, fake_keys, halves_json, issue_invoice, merge_json,
+  move_entry, move_json, preview, rate_json, refile, removal_json, set_rate, split_json,
+  with_invoiced_audit, with_server,
 }
 import ./main
 
@@ -197,13 +198,6 @@ test "the reason of a crossing, and of what follows it, is for staff alone" {
   })
 }
 
-fn split_json(entry_id: Int) -> Text {
-  `{"entry_id":ID,"parts":[{"minutes":20,"notes":""},{"minutes":30,"notes":""}]}`.replace(
-    "ID",
-    "{entry_id}",
-  )
-}
-
 test "an earlier reason goes when a crossing is saved, and the part that stayed can have others" {
   with_invoiced_audit((_, tax, readers) => {
     (ann, why, later) = (readers[0], "30 minutes were Bolt's", "This was tax work")
@@ -228,6 +222,34 @@ test "one entry that crossed hides a merge's reason, but not later ones on its o
     _ = refile("/splits", split_json(4), why)
     expect explained(readers[0], 1)
       == [(-12_000, none), (7200, none), (-7200, some(why)), (2700, some(why)), (4500, some(why))]
+  })
+}
+
+test "an earlier reason stays when its work is combined with some that crossed, until that crosses" {
+  with_invoiced_audit((_, tax, readers) => {
+    (ann, launch, why) = (readers[0], bolt_launch(), "This was tax work")
+    _ = refile("/moves", move_json([1], tax.project), why)
+    (theirs, _) = (add_entry(launch, 50, day: "2026-06-04"), issue_invoice(launch.client))
+    crossed = move_entry(theirs, tax.project)
+    combined = refile("/combinations", combination_json([2, crossed], tax, ""), "One meeting")
+    expect explained(ann, 1)[..2] == [(-12_000, some(why)), (7200, some(why))]
+    expect explained(ann, 1)[2..] == [(7200, none), (-7200, none), (-7200, none), (15_300, none)]
+
+    _ = move_entry(combined.int_at("replacements.0.new_entry_ids.0"), launch.project)
+    expect explained(ann, 1).size == 7 and explained(ann, 1).all(((_, reason)) => reason is none)
+  })
+}
+
+test "a client is the other side once work has crossed, even if it's then withdrawn" {
+  with_invoiced_audit((audit, tax, readers) => {
+    (launch, why) = (bolt_launch(), "As for Bolt")
+    _ = refile("/merges", merge_json(add_project(launch.client, "Empty"), audit.project), "")
+    _ = refile("/moves", move_json([1], tax.project), why)
+    crossed = move_entry(add_entry(audit, 10, day: "2026-06-04"), launch.project)
+    expect consultant().delete("/entries/{crossed}").status() == 204
+    _ = refile("/moves", move_json([2], audit.project), why)
+    expect explained(readers[0], 1)
+      == [(-12_000, some(why)), (7200, some(why)), (-7200, none), (12_000, none)]
   })
 }
 

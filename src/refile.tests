@@ -2,7 +2,8 @@ import keys
 import server/scenarios { Reply }
 import ./helpers {
   Job, acme_audit, add_bookkeeper, add_category, add_entry, add_project, bolt_launch, consultant,
-  entry_json, fake_keys, issue_invoice, merge_json, move_entry, move_json, set_rate, with_server,
+  entry_json, explained, fake_keys, issue_invoice, merge_json, move_entry, move_json, set_rate,
+  split_json, with_invoiced_audit, with_server,
 }
 
 with scenarios
@@ -36,6 +37,17 @@ test "moved invoiced work is credited as it was charged, and isn't invoiced agai
     expect moved.int_at("credited_cents") == -12_000 and moved.int_at("charged_cents") == 7200
     expect staff.get(path).body == issued
     expect staff.post("/invoices", `{"client_id":2}`).text_at("code") == "nothing_to_bill"
+  })
+}
+
+test "work that was invoiced at nothing is credited nothing, and charged where it's moved" {
+  with_invoiced_audit((audit, _, _) => {
+    (staff, launch) = (consultant(), bolt_launch())
+    id = add_entry(launch, 2, day: "2026-06-04")
+    expect staff.get("/invoices/{issue_invoice(launch.client)}").int_at("total_cents") == 0
+    _ = move_entry(id, audit.project)
+    expect explained(staff, launch.client) == [(0, none)]
+    expect explained(staff, audit.client) == [(3000, none)]
   })
 }
 
@@ -108,6 +120,21 @@ test "combined entries are rounded once, and each is credited" {
     combined = combine(ids, audit.project)
     expect combined.int_at("minutes") == 15 and combined.int_at("charged_cents") == 3000
     expect combined.int_at("credited_cents") == -(3000 + 3000 + 900)
+  })
+}
+
+test "entries that were rounded differently are combined on their project's rounding" {
+  with_invoiced_audit((audit, _, _) => {
+    staff = consultant()
+    expect staff.patch("/projects/{audit.project}", `{"increment_minutes":1}`).status() == 200
+    expect staff.post("/splits", split_json(1)).status() == 201
+    later = add_entry(audit, 20, day: "2026-06-04")
+    expect [2, 3, later].map(id => staff.get("/entries/{id}").int_at("amount_cents"))
+      == [6000, 6000, 4000]
+
+    _ = issue_invoice(audit.client)
+    combined = combine([later, 2], audit.project)
+    expect combined.int_at("credited_cents") == -10_000 and combined.int_at("charged_cents") == 8000
   })
 }
 
