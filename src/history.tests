@@ -130,13 +130,12 @@ fn Model.is_for_staff(self, at: Int) -> Bool {
 // A reason is searched for the other sides that there were when it was first screened. One that an
 // older build hid stays so.
 fn Model.is_read_by(self, client: Int, at: Int, books: OldBooks) -> Bool {
-  if books.is_screened
-      and books.refilings.get(at) is some(saved)
-      and not saved.readers.has(client) {
+  was_screened = books.release == :shown_reasons
+  if was_screened and books.refilings.get(at) is some(saved) and not saved.readers.has(client) {
     return false
   }
 
-  known = if books.is_screened { at } else { max(at, books.refilings.size) }
+  known = if was_screened { at } else { max(at, books.refilings.size) }
   named = @refilings[at].named
   is_other_side = named != client
     and @refilings[..known].any(each => each.sides.has(client) and each.sides.has(named))
@@ -229,12 +228,12 @@ fn Model.compare_reasons(self, client: Int, contact: TestClient, books: OldBooks
   expect explained(consultant(), client).map(((_, reason)) => copy reason) == typed
 }
 
-// The first release does `earliest`. If there's a `later`, the first build that showed reasons then
+// The first release does `earliest`. If there's a `later`, the release that showed reasons then
 // opens the books and does that. The server does `latest`.
 fn play(earliest: [Action], later: Actions?, latest: [Action]) {
   var model = Model()
   var books = OldBooks {
-    is_screened: later is not none,
+    release: if later is none { :first } else { :shown_reasons },
     entries: model.current.map(entry => OldEntry {
       project: entry.project,
       minutes: entry.minutes,

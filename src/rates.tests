@@ -1,16 +1,12 @@
 // Dated rates, and what a change to one does to the work on its days.
 import keys
-import sql
-import server/db { Schema }
 import server/scenarios { Reply }
-import server/test_db
-import ./database
 import ./helpers {
   Job, acme_audit, add_bookkeeper, add_contact, add_entry, as_preview, bolt_launch,
   combination_json, consultant, fake_keys, halves_json, issue_invoice, merge_json, move_entry,
   move_json, preview, rate_json, removal_json, set_rate, with_server,
 }
-import ./main
+import ./old_books { OldBooks, OldEntry, OldProject, with_old_books }
 
 with scenarios
 with Keys, keys.KeyChecks = fake_keys()
@@ -286,80 +282,64 @@ test "a repriced entry remembers the other side of its own move, and of no other
   })
 }
 
-// Starts the server on books from before rates had dates. Acme was invoiced 120.00 for an hour on
-// 4 June. Advice was then edited to 150.00, and an hour on 2 July was invoiced at that.
-fn with_old_books(scene: fn(Job)) {
-  steps = database.Migrations.steps[..26]  // All that come before create_rate.
-  inserts: List<Sql> = [
-    """
-      insert into client (name, notes) values ('Acme', '');
-      insert into project (client_id, name, increment_minutes, rounding)
-      values (1, 'Audit', 15, 'up');
-      insert into category (project_id, name, name_key, rate_cents)
-      values (1, 'Advice', 'advice', 15000), (1, 'Travel', 'travel', 6000);
-      with work as (
-        insert into entry (client_id, project_id, category_id, worked_on, minutes, notes,
-          rate_cents, increment_minutes, rounding, billed_minutes, amount_cents, status)
-        values (1, 1, 1, '2026-06-04', 60, '', 12000, 15, 'up', 60, 12000, 'billed'),
-          (1, 1, 1, '2026-07-02', 60, '', 15000, 15, 'up', 60, 15000, 'billed')
-        returning *
-      ), issued as (
-        insert into invoice (id, client_id, client_name, issued_at, line_count, total_cents)
-        select id, 1, 'Acme', worked_on, 1, amount_cents from work
-      )
-      insert into line (kind, client_id, entry_id, invoice_id, worked_on, project_name,
-        category_name, minutes, billed_minutes, rate_cents, amount_cents)
-      select 'invoiced', 1, id, id, worked_on, 'Audit', 'Advice', 60, 60, rate_cents, amount_cents
-      from work
-      """,
-  ]
-  test_db.run(main.main, steps, inserts: inserts, () => {
-    scene(Job { client: 1, project: 1, advice: 1, travel: 2 })
-  })
+// Books from before rates had dates. Acme was invoiced 120.00 for an hour on 4 June. Advice was
+// then edited to 150.00, and an hour on 2 July was invoiced at that.
+const undated = OldBooks {
+  release: :stricter_rules,
+  projects: [OldProject { client: 1, name: "Audit", increment: 15, rate_cents: 15_000 }],
+  entries: [
+    OldEntry { project: 1, minutes: 60, rate_cents: 12_000 },
+    OldEntry { project: 1, minutes: 60, day: "2026-07-02" },
+  ],
 }
 
-test "old books open as they were, and their rates can be dated with no correction" {
-  with_old_books(audit => {
-    staff = consultant()
-    expect staff.get("/categories/{audit.advice}/rates").json_at("items")
-      == `[{"rate_cents":15000}]`
-    expect prices(audit) == [12_000, 15_000] and staff.get("/refilings").json_at("items") == "[]"
+const audit_job = Job { client: 1, project: 1, advice: 1, travel: 2 }
 
-    expect old_ids(set_rate(audit, 15_000, "2026-07-01")).is_empty()
-    expect old_ids(set_rate(audit, 12_000)).is_empty()
-    expect prices(audit) == [12_000, 15_000] and staff.get("/corrections").json_at("items") == "[]"
+test "old books open as they were, and their rates can be dated with no correction" {
+  with_old_books(undated, () => {
+    staff = consultant()
+    expect staff.get("/categories/{audit_job.advice}/rates").json_at("items")
+      == `[{"rate_cents":15000}]`
+    expect prices(audit_job) == [12_000, 15_000]
+      and staff.get("/refilings").json_at("items") == "[]"
+
+    expect old_ids(set_rate(audit_job, 15_000, "2026-07-01")).is_empty()
+    expect old_ids(set_rate(audit_job, 12_000)).is_empty()
+    expect prices(audit_job) == [12_000, 15_000]
+      and staff.get("/corrections").json_at("items") == "[]"
   })
 }
 
 test "an older entry keeps its rate until a change covers its day, even with the rate that's set" {
-  with_old_books(audit => {
-    expect old_ids(set_rate(audit, 16_000, "2026-06-05")) == [2]
-    expect old_ids(set_rate(audit, 15_000, "2026-06-04")) == [1]
-    expect prices(audit) == [15_000, 16_000] and total(audit, "billed_cents") == 31_000
+  with_old_books(undated, () => {
+    expect old_ids(set_rate(audit_job, 16_000, "2026-06-05")) == [2]
+    expect old_ids(set_rate(audit_job, 15_000, "2026-06-04")) == [1]
+    expect prices(audit_job) == [15_000, 16_000] and total(audit_job, "billed_cents") == 31_000
   })
 }
 
 test "a removal covers only the days of the rate that it removes" {
-  with_old_books(audit => {
-    _ = set_rate(audit, 16_000, "2026-07-01")
-    expect old_ids(consultant().post("/rate-removals", removal_json(audit, "2026-07-01"))) == [3]
-    expect prices(audit) == [12_000, 15_000]
+  with_old_books(undated, () => {
+    _ = set_rate(audit_job, 16_000, "2026-07-01")
+    expect old_ids(consultant().post("/rate-removals", removal_json(audit_job, "2026-07-01")))
+      == [3]
+    expect prices(audit_job) == [12_000, 15_000]
   })
 }
 
 test "an older entry keeps its rate when it's split or combined in place, but not when it's moved" {
-  with_old_books(audit => {
+  with_old_books(undated, () => {
     staff = consultant()
-    _ = staff.post("/splits", halves_json(1, 60, [(audit, ""), (audit, "")]))
-    expect prices(audit) == [6000, 6000, 15_000]
-    _ = staff.post("/combinations", combination_json([3, 4], audit, ""))
-    expect prices(audit) == [12_000, 15_000] and total(audit, "billed_cents") == 27_000
+    _ = staff.post("/splits", halves_json(1, 60, [(audit_job, ""), (audit_job, "")]))
+    expect prices(audit_job) == [6000, 6000, 15_000]
+    _ = staff.post("/combinations", combination_json([3, 4], audit_job, ""))
+    expect prices(audit_job) == [12_000, 15_000] and total(audit_job, "billed_cents") == 27_000
 
-    for (id, category) in [(5, audit.travel), (6, audit.advice)] {
+    for (id, category) in [(5, audit_job.travel), (6, audit_job.advice)] {
       moved = "\{\"entries\":[\{\"id\":{id},\"category_id\":{category}}],\"project_id\":1}"
       expect staff.post("/moves", moved).status() == 201
     }
 
-    expect prices(audit) == [15_000, 15_000]
+    expect prices(audit_job) == [15_000, 15_000]
   })
 }

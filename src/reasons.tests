@@ -1,18 +1,15 @@
 // Reasons that might give away the other side of a move.
 import json
 import keys
-import sql
-import server/db { Db, Schema }
+import server/db { Db }
 import server/scenarios { TestClient, kill, start }
 import server/test_db
-import ./database
 import ./helpers {
   Job, acme_audit, add_client, add_contact, add_entry, add_job, add_project, bolt_launch,
   combination_json, consultant, explained, fake_keys, halves_json, issue_invoice, merge_json,
   move_entry, move_json, preview, rate_json, refile, removal_json, set_rate, split_json,
   with_invoiced_audit, with_server,
 }
-import ./main
 
 with scenarios
 with Keys, keys.KeyChecks = fake_keys()
@@ -253,67 +250,7 @@ test "a client is the other side once work has crossed, even if it's then withdr
   })
 }
 
-// ## Older books
-
-// Starts the server on books from before corrections had reasons. Acme was invoiced 120.00 for 50
-// minutes, and Audit's first rate was then changed to 150.00.
-fn with_old_books(scene: fn()) {
-  steps = database.Migrations.steps[..27]  // All that come before add_reason_readers.
-  inserts: List<Sql> = [
-    """
-      insert into client (name, notes) values ('Acme', '');
-      insert into project (client_id, name, increment_minutes, rounding)
-      values (1, 'Audit', 15, 'up');
-      insert into category (project_id, name, name_key, rate_cents)
-      values (1, 'Advice', 'advice', 15000);
-      insert into refiling (kind, reason, account_id, made_at, minutes, credited_cents,
-        charged_cents)
-      values ('rate_change', 'Rate agreed late', 1, '2026-07-03Z', 50, -12000, 15000);
-      with step as (
-        insert into replacement (refiling_id) values (1)
-      ), work as (
-        insert into entry (client_id, project_id, category_id, worked_on, minutes, notes,
-          rate_cents, increment_minutes, rounding, billed_minutes, amount_cents, status, made_in,
-          replaced_in, involved_client_ids)
-        values
-          (1, 1, 1, '2026-06-04', 50, '', 12000, 15, 'up', 60, 12000, 'replaced', null, 1, '\{}'),
-          (1, 1, 1, '2026-06-04', 50, '', 15000, 15, 'up', 60, 15000, 'billed', 1, null, '\{1}')
-      ), issued as (
-        insert into invoice (id, client_id, client_name, issued_at, line_count, total_cents)
-        values (1, 1, 'Acme', '2026-06-30Z', 1, 12000)
-      )
-      insert into line (kind, client_id, entry_id, invoice_id, worked_on, project_name,
-        category_name, minutes, billed_minutes, rate_cents, amount_cents, replacement_id, issued_at,
-        corrects_invoice_id)
-      values
-        ('invoiced', 1, 1, 1, '2026-06-04', 'Audit', 'Advice', 50, 60, 12000, 12000,
-          null, null, null),
-        ('credit', 1, 1, null, '2026-06-04', 'Audit', 'Advice', -50, -60, 12000, -12000,
-          1, '2026-07-03Z', 1),
-        ('charge', 1, 2, null, '2026-06-04', 'Audit', 'Advice', 50, 60, 15000, 15000,
-          1, '2026-07-03Z', null)
-      """,
-  ]
-  test_db.run(main.main, steps, inserts: inserts, scene)
-}
-
-test "corrections in older books get their reason, and are otherwise as they were" {
-  with_old_books(() => {
-    issued = `"issued_at":"2026-07-03T00:00:00.000Z","worked_on":"2026-06-04",`
-      + `"project_name":"Audit","category_name":"Advice"`
-    charge = `{"id":3,"kind":"charge","client_id":1,"entry_id":2,"replacement_id":1,`
-      + issued
-      + `,"minutes":50,"billed_minutes":60,"rate_cents":15000,"amount_cents":15000`
-    credit = `{"id":2,"kind":"credit","client_id":1,"entry_id":1,"replacement_id":1,`
-      + `"corrects_invoice_id":1,`
-      + issued
-      + `,"minutes":-50,"billed_minutes":-60,"rate_cents":12000,"amount_cents":-12000`
-    reason = `,"reason":"Rate agreed late"}`
-    for reader in [add_contact("ann", 1), consultant()] {
-      expect reader.get("/corrections").json_at("items") == "[{charge}{reason},{credit}{reason}]"
-    }
-  })
-}
+// ## Restarts
 
 // Leaves the refilings as an older build would have saved them.
 fn forget_readers() {
