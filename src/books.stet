@@ -46,14 +46,9 @@ pub fn Work.item(self) -> Item {
   }
 }
 
-// `involved_client_ids` has the clients on every side of the crossings that led to this entry. If
-// there were none, it has no client but the entry's own.
-pub data Entry is Row {
-  id: EntryId,
-  work: Work,
-  status: Status,
-  involved_client_ids: List<ClientId>,
-}
+// sides.stet says which clients are an entry's sides.
+pub data Entry { id: EntryId, work: Work, status: Status, side_ids: List<ClientId> }
+pub Entry is Row { side_ids as "involved_client_ids" }
 
 // A correction takes back what an entry was charged, or charges for one that took its place.
 pub type CorrectionKind = credit | charge

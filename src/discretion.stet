@@ -11,13 +11,13 @@ pub data Draft { notes: Text, reader: ClientId }
 
 data Named is Row { id: ClientId, name: Text }
 
-pub fn check_notes(editor: Editor, edit tx: Tx, drafts: [Draft], involved: [ClientId]) {
+pub fn check_notes(editor: Editor, edit tx: Tx, drafts: [Draft], side_ids: [ClientId]) {
   claim if succeeds {
     any Tx.all<Named>(_, _) returned clients { not names_another(drafts, clients) }
   }
 
   clients =
-    tx.all<Named>("select id, name from {access.clients(editor)} where id = any({involved})")
+    tx.all<Named>("select id, name from {access.clients(editor)} where id = any({side_ids})")
   refuse_names(drafts, clients)
 }
 

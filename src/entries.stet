@@ -137,7 +137,7 @@ fn change_notes(editor: Editor, edit tx: Tx, id: EntryId, new: NewNotes) -> Entr
   }
 
   draft = Draft { notes: new.notes, reader: entry.work.place.client_id }
-  discretion.check_notes(editor, edit tx, [draft], entry.involved_client_ids)
+  discretion.check_notes(editor, edit tx, [draft], entry.side_ids)
   tx.must_change("update {access.entries(editor)} set notes = {new.notes} where id = {id}")
   show(viewer, edit tx, id)
 }

@@ -178,24 +178,24 @@ fn save_old(
   is_first_release: Bool,
 ) {
   clients = steps.map(step => {
-    step.clients() + step.olds.flat_map(entry => copy books.entries[entry.id - 1].involved)
+    step.clients() + step.olds.flat_map(entry => copy books.entries[entry.id - 1].side_ids)
   })
 
   is_by_step = is_first_release or action.kind == :rate_change
   for at, step in steps {
     books.replacements.push(books.refilings.size + 1)
     made_in = books.replacements.size
-    involved = Set.of(if is_by_step { clients[at] } else { clients.flat_map(ids => copy ids) })
+    side_ids = Set.of(if is_by_step { clients[at] } else { clients.flat_map(ids => copy ids) })
     for entry in step.olds { books.entries[entry.id - 1].replaced_in = made_in }
     for (project, minutes) in step.parts {
-      books.entries.push(OldEntry { project, minutes, made_in, involved: involved.keys() })
+      books.entries.push(OldEntry { project, minutes, made_in, side_ids: side_ids.keys() })
     }
   }
 
   readers = steps.flat_map(step => step.clients()).filter(client => {
     client == action.named
       or not books.entries.any(
-        entry => entry.involved.has(client) and entry.involved.has(action.named)
+        entry => entry.side_ids.has(client) and entry.side_ids.has(action.named)
       )
   })
 

@@ -32,7 +32,7 @@ pub data OldEntry {
   rate_cents: Int? = none,
   made_in: Int? = none,
   replaced_in: Int? = none,
-  involved: List<Int> = [],
+  side_ids: List<Int> = [],
 }
 
 // Only the release that showed reasons saved `readers`.
@@ -82,9 +82,9 @@ pub fn with_old_books(books: OldBooks, scene: fn()) {
         select client_id, project.id, category.id, day, minutes, '', rate, increment_minutes,
           rounding, billed, billed * rate / 60,
           case when replaced_in is null then 'billed' else 'replaced' end, made_in, replaced_in,
-          involved
+          side_ids
         from books, rows from (jsonb_to_recordset(all_rows -> 'entries') as (project int,
-            minutes int, day date, rate_cents int, made_in int, replaced_in int, involved bigint[]))
+            minutes int, day date, rate_cents int, made_in int, replaced_in int, side_ids bigint[]))
             with ordinality as given
           join project on project.id = given.project
           join category on category.id = given.project,

@@ -6,7 +6,7 @@ import ./books { CorrectionKind, Item, Status }
 import ./pricing { Price, Terms }
 import ./replacing { Credit, New, Outcome, Step }
 
-pub data EntryRow is Row {
+pub data EntryRow {
   id: EntryId,
   made_in: Int,
   status: Status,
@@ -18,8 +18,10 @@ pub data EntryRow is Row {
   notes: Text,
   terms: Terms,
   price: Price,
-  involved_client_ids: List<ClientId>,
+  side_ids: List<ClientId>,
 }
+
+pub EntryRow is Row { side_ids as "involved_client_ids" }
 
 pub data CorrectionRow is Row {
   kind: CorrectionKind,
@@ -32,7 +34,7 @@ pub data CorrectionRow is Row {
 }
 
 // What all of one replacement's rows are marked with.
-pub data Stamp { replacement_id: Int, issued_at: Moment, involved: List<ClientId> }
+pub data Stamp { replacement_id: Int, issued_at: Moment, side_ids: List<ClientId> }
 
 // One replacement's rows.
 pub data Posting {
@@ -45,7 +47,7 @@ pub data Posting {
 
 spec fn records_entry(row: EntryRow, new: New, stamp: Stamp) -> Bool {
   work = new.work
-  (row.made_in, row.involved_client_ids) == (stamp.replacement_id, stamp.involved)
+  (row.made_in, row.side_ids) == (stamp.replacement_id, stamp.side_ids)
     and (if new.charge is none { row.status is :open } else { row.status is :billed })
     and row.client_id == work.place.client_id
     and (row.project_id, row.category_id) == (work.place.project_id, work.place.category_id)
@@ -163,6 +165,6 @@ fn entry_row(id: EntryId, new: New, stamp: Stamp) -> EntryRow {
     notes: work.notes,
     terms: work.place.terms,
     price: work.price,
-    involved_client_ids: stamp.involved,
+    side_ids: stamp.side_ids,
   }
 }

@@ -6,21 +6,10 @@ import sql { Row, Rows }
 import server/db { Tx }
 import ./access { ClientId, RefilingId, Refilings, Screener }
 import ./discretion { has_notes, has_part_of_name }
+import ./sides { Crossing }
 
 // A client, with their name now and on each of their invoices.
 data Party is Row { id: ClientId, names: List<Text>, notes: Text }
-
-// Clients who have all been involved in one crossing.
-data Sides is Row { client_ids: List<ClientId> }
-
-spec fn shares_refiling(all_sides: [Sides], a: ClientId, b: ClientId) -> Bool {
-  any sides in all_sides { sides.client_ids.has(a) and sides.client_ids.has(b) }
-}
-
-fn are_opposite(all_sides: [Sides], reader: ClientId, other: ClientId) -> Bool {
-  reader != other
-    and all_sides.any(sides => sides.client_ids.has(reader) and sides.client_ids.has(other))
-}
 
 fn is_mentioned(text: [Char], party: Party) -> Bool {
   party.names.any(name => has_part_of_name(text, name)) or has_notes(text, party.notes)
@@ -30,13 +19,13 @@ fn is_mentioned(text: [Char], party: Party) -> Bool {
 fn readers_of(
   reason: Str,
   corrected: [ClientId],
-  all_sides: [Sides],
+  crossings: [Crossing],
   parties: [Party],
 ) -> List<ClientId> {
-  // No reader finds the name or notes of a client who has shared a refiling with them.
+  // No reader finds the name or notes of a client who has shared a crossing with them.
   claim every reader in result {
     every party in parties {
-      if party.id != reader and shares_refiling(all_sides, reader, party.id) {
+      if party.id != reader and sides.share_crossing(crossings, reader, party.id) {
         not has_notes(discretion.folded(reason), party.notes)
           and every name in party.names { not has_part_of_name(discretion.folded(reason), name) }
       }
@@ -47,14 +36,16 @@ fn readers_of(
   claim every reader in corrected {
     result.has(reader) or any party in parties {
       party.id != reader
-        and shares_refiling(all_sides, reader, party.id)
+        and sides.share_crossing(crossings, reader, party.id)
         and is_mentioned(discretion.folded(reason), party)
     }
   }
 
   text = discretion.folded(reason)
   mentioned = parties.filter(party => is_mentioned(text, party))
-  corrected.filter(reader => not mentioned.any(party => are_opposite(all_sides, reader, party.id)))
+  corrected.filter(
+    reader => not mentioned.any(party => sides.are_other_sides(crossings, reader, party.id))
+  )
 }
 
 // Call this once the refiling's entries and corrections have been saved.
@@ -128,11 +119,11 @@ fn decide(
   corrected = tx.all<ClientId>("""
     select distinct client_id from {screener.lines()} where replacement_id = any({replacement_ids})
     """)
-  all_sides = tx.all<Sides>("""
-    select distinct side_ids as client_ids from {crossings} where side_ids && {corrected}::bigint[]
+  theirs = tx.all<Crossing>("""
+    select distinct side_ids from {crossings} where side_ids && {corrected}::bigint[]
     """)
-  involved = Set.of(all_sides.flat_map(sides => copy sides.client_ids)).keys()
-  readers = readers_of(reason, corrected, all_sides, find_parties(screener, edit tx, involved))
+  side_ids = Set.of(theirs.flat_map(crossing => copy crossing.side_ids)).keys()
+  readers = readers_of(reason, corrected, theirs, find_parties(screener, edit tx, side_ids))
   tx.execute(
     "update {screener.unscreened()} set reason_reader_ids = {readers}::bigint[] where id = {id}"
   )

@@ -17,6 +17,7 @@ import ./previews { Preview }
 import ./queries { OnlyPaged }
 import ./reasons
 import ./replacing { Outcome, Refusal, Step }
+import ./sides
 
 pub fn add_routes(edit router: access.Router) {
   router.read("GET /refilings", list)
@@ -147,23 +148,21 @@ pub fn submit(
     }
   }
 
-  // New notes have been checked for the name of every client who's involved. Each new entry of a
-  // crossing remembers those clients, and any other remembers those of its own step.
+  // New notes have been checked for the name of every side. Each new entry of a crossing remembers
+  // those clients, and any other remembers those of its own step.
   claim before insert(_, _, posted) {
-    any discretion.check_notes(_, _, drafts, involved) returned _ {
+    any discretion.check_notes(_, _, drafts, all_sides) returned _ {
       (every step in steps { has_notes_of(drafts, step) })
         and (every id: ClientId {
-          involved.has(id) == any step in steps { replacing.involves(step, id) }
+          all_sides.has(id) == any step in steps { sides.has_side(step, id) }
         })
         and posted.size == steps.size
         and every at, posting in posted {
           every entry in posting.entries {
-            if not replacing.is_crossing(steps) {
-              every id: ClientId {
-                entry.involved_client_ids.has(id) == replacing.involves(steps[at], id)
-              }
+            if not sides.is_crossing(steps) {
+              every id: ClientId { entry.side_ids.has(id) == sides.has_side(steps[at], id) }
             } else {
-              entry.involved_client_ids == involved
+              entry.side_ids == all_sides
             }
           }
         }
@@ -175,18 +174,18 @@ pub fn submit(
   claim if succeeds and not is_preview and not reason.is_empty() { reasons.screen returned _ }
 
   // A crossing that's saved takes back earlier reasons, even if it has none. Nothing else does.
-  claim if succeeds and not is_preview and replacing.is_crossing(steps) {
+  claim if succeeds and not is_preview and sides.is_crossing(steps) {
     reasons.withhold_history returned _
   }
 
   claim before reasons.withhold_history(_, _, _) {
-    not is_preview and replacing.is_crossing(steps) and insert returned _
+    not is_preview and sides.is_crossing(steps) and insert returned _
   }
 
   outcomes = outcomes_of(steps)
-  involved = replacing.involved_clients(steps)
+  all_sides = sides.of_steps(steps)
   drafts = drafts_in(steps)
-  discretion.check_notes(editor, edit tx, drafts, involved)
+  discretion.check_notes(editor, edit tx, drafts, all_sides)
 
   // Postgres would refuse a NUL, with this same error, but a preview doesn't send it the text.
   if reason.has('\0') or drafts.any(draft => draft.notes.has('\0')) {
@@ -201,8 +200,8 @@ pub fn submit(
   minutes = outcomes.sum(outcome => outcome.new.sum(new => Int(new.work.minutes)))
   credited = outcomes.sum(outcome => outcome.credits.sum(credit => credit.item.amount_cents))
   charged = outcomes.sum(outcome => outcome.new.sum(new => new.charge?.amount_cents else 0))
-  is_crossing = replacing.is_crossing(steps)
-  side_ids: List<ClientId> = if is_crossing { involved } else { [] }
+  is_crossing = sides.is_crossing(steps)
+  side_ids: List<ClientId> = if is_crossing { all_sides } else { [] }
   summary = row.required(tx.execute_one<Summary>("""
     insert into {access.refilings(editor)}
       (kind, reason, account_id, made_at, minutes, credited_cents, charged_cents, side_ids)
@@ -223,7 +222,7 @@ pub fn submit(
   stamps = List.filled_by(replacement_ids.size, at => Stamp {
     replacement_id: replacement_ids[at],
     issued_at: summary.made_at,
-    involved: if is_crossing { involved } else { replacing.involved_clients(steps[at..at + 1]) },
+    side_ids: if is_crossing { all_sides } else { sides.of_steps(steps[at..at + 1]) },
   })
 
   retire(editor, edit tx, steps, replacement_ids)

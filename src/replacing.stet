@@ -9,7 +9,7 @@ import ./pricing { HourlyRate, Minutes, Terms, is_price_of }
 pub data Charged is Row { invoice_id: InvoiceId?, item: Item }
 
 // An entry that's to be replaced. `charged` is none if it's open.
-pub data Old { id: EntryId, work: Work, charged: Charged?, involved: List<ClientId> = [] }
+pub data Old { id: EntryId, work: Work, charged: Charged?, side_ids: List<ClientId> = [] }
 
 // A new entry that's asked for. Its place has today's rounding, and the rate for the work's day.
 // A part that `reprices` takes its place's terms even though it stays in its category.
@@ -124,16 +124,6 @@ spec fn is_repriced(work: Work, was: Work, rate_cents: HourlyRate) -> Bool {
     and is_price_of(work.price, was.minutes, terms)
 }
 
-pub spec fn involves(step: Step, id: ClientId) -> Bool {
-  (any part in step.parts { part.place.client_id == id })
-    or any entry in step.olds { entry.work.place.client_id == id or entry.involved.has(id) }
-}
-
-spec fn has_work_of(step: Step, id: ClientId) -> Bool {
-  (any part in step.parts { part.place.client_id == id })
-    or any entry in step.olds { entry.work.place.client_id == id }
-}
-
 // ## Replacing
 
 pub fn replace_entries(olds: [Old], parts: [Part]) -> Outcome {
@@ -192,39 +182,6 @@ pub fn repricing(entry: Old, rate_cents: HourlyRate) -> Step {
     olds: [entry],
     parts: [Part { place, minutes: work.minutes, notes: none, reprices: true }],
   }
-}
-
-// A crossing is a refiling whose old and new entries aren't all one client's.
-pub fn is_crossing(steps: [Step]) -> Bool {
-  claim result == any a: ClientId, b: ClientId {
-    a != b
-      and (any step in steps { has_work_of(step, a) })
-      and any step in steps { has_work_of(step, b) }
-  }
-
-  owners = steps.flat_map(owners_in)
-  owners.any(id => id != owners[0])
-}
-
-// The clients on every side of a refiling, and of those that led to it.
-pub fn involved_clients(steps: [Step]) -> List<ClientId> {
-  claim every id: ClientId {
-    result.has(id) == any step in steps { involves(step, id) }
-  }
-
-  Set.of(steps.flat_map(clients_in)).keys()
-}
-
-fn clients_in(step: Step) -> List<ClientId> {
-  claim every id: ClientId { result.has(id) == involves(step, id) }
-
-  owners_in(step) + step.olds.flat_map(entry => copy entry.involved)
-}
-
-fn owners_in(step: Step) -> List<ClientId> {
-  claim every id: ClientId { result.has(id) == has_work_of(step, id) }
-
-  step.parts.map(part => part.place.client_id) + step.olds.map(entry => entry.work.place.client_id)
 }
 
 // Work that stays in its category keeps its terms, so that a client isn't charged a later rate for

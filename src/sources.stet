@@ -111,7 +111,7 @@ data ChargedLine is Row { entry_id: EntryId, charged: Charged }
 spec fn is_read_as(source: Old, entry: Entry, lines: [ChargedLine]) -> Bool {
   source.id == entry.id
     and source.work == entry.work
-    and source.involved == entry.involved_client_ids
+    and source.side_ids == entry.side_ids
     and if source.charged is some(charged) {
       any line in lines { line.entry_id == entry.id and line.charged == charged }
     } else {
@@ -134,6 +134,6 @@ fn with_charges(editor: Editor, edit tx: Tx, found: [Entry]) -> List<Old> {
     id: entry.id,
     work: entry.work,
     charged: charges.get(entry.id),
-    involved: entry.involved_client_ids,
+    side_ids: entry.side_ids,
   })
 }

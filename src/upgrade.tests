@@ -16,7 +16,7 @@ test "corrections in older books get their reason, and are otherwise as they wer
     projects: [OldProject { client: 1, name: "Audit", increment: 15, rate_cents: 15_000 }],
     entries: [
       OldEntry { project: 1, rate_cents: 12_000, replaced_in: 1 },
-      OldEntry { project: 1, made_in: 1, involved: [1] },
+      OldEntry { project: 1, made_in: 1, side_ids: [1] },
     ],
     replacements: [1],
     refilings: [OldRefiling { kind: "rate_change", reason: "Rate agreed late" }],
@@ -46,8 +46,8 @@ fn moved_together(release: Release) -> OldBooks {
     entries: [
       OldEntry { project: 1, replaced_in: 1 },
       OldEntry { project: 5, replaced_in: 2 },
-      OldEntry { project: 3, made_in: 1, involved: [2, 1] },
-      OldEntry { project: 3, made_in: 2, involved: [2, 3] },
+      OldEntry { project: 3, made_in: 1, side_ids: [2, 1] },
+      OldEntry { project: 3, made_in: 2, side_ids: [2, 3] },
     ],
     replacements: [1, 1],
     refilings: [OldRefiling { reason: "Misfiled with Cove's hours", readers: [1, 3] }],
@@ -67,9 +67,9 @@ fn split_and_moved(release: Release) -> OldBooks {
     release,
     entries: [
       OldEntry { project: 1, replaced_in: 1 },
-      OldEntry { project: 1, minutes: 20, made_in: 1, involved: [1] },
-      OldEntry { project: 1, minutes: 30, made_in: 1, replaced_in: 2, involved: [1] },
-      OldEntry { project: 3, minutes: 30, made_in: 2, involved: [2, 1] },
+      OldEntry { project: 1, minutes: 20, made_in: 1, side_ids: [1] },
+      OldEntry { project: 1, minutes: 30, made_in: 1, replaced_in: 2, side_ids: [1] },
+      OldEntry { project: 3, minutes: 30, made_in: 2, side_ids: [2, 1] },
     ],
     replacements: [1, 2],
     refilings: [
@@ -97,7 +97,7 @@ test "in older books, a client still reads the reason for a move between their o
     release: each(Release.first, :shown_reasons),
     entries: [
       OldEntry { project: 1, replaced_in: 1 },
-      OldEntry { project: 2, made_in: 1, involved: [1] },
+      OldEntry { project: 2, made_in: 1, side_ids: [1] },
     ],
     replacements: [1],
     refilings: [OldRefiling { reason: why, readers: [1] }],
@@ -112,7 +112,7 @@ test "a reason that an older build showed, though it named the other side, is ta
   var books = moved_together(:shown_reasons)
   books.entries += [
     OldEntry { project: 1, replaced_in: 3 },
-    OldEntry { project: 2, made_in: 3, involved: [1] },
+    OldEntry { project: 2, made_in: 3, side_ids: [1] },
   ]
   books.replacements.push(2)
   books.refilings.push(OldRefiling {
