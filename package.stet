@@ -13,4 +13,5 @@ limits src/main.stet
   only src/refilings may use src/access.refilings, src/access.replacements
 
   // A screener sees all clients' rows, only to decide who may read a reason.
-  only src/reasons may use src/access.screener_at_start, src/access.Screener.unscreened
+  only src/upgrade may use src/access.screener_at_start
+  only src/reasons, src/upgrade may use src/access.Screener.unscreened

@@ -18,10 +18,10 @@ import ./invoices
 import ./privacy
 import ./projects
 import ./rates
-import ./reasons
 import ./refile
 import ./refilings
 import ./statements
+import ./upgrade
 
 // One invoice or refiling may cover years of a project's entries.
 const bulk = http.Options { time_limit: 5m, cpu: 5s, memory: 1 << 30 }
@@ -61,7 +61,7 @@ pub fn main() {
   // Changes to the books take turns, by the lock that an access.Editor holds.
   var opened = db.open_from_settings(db.all_read_committed())
   opened.migrate<database.Migrations>()
-  with Db = opened { reasons.screen_older() }
+  with Db = opened { upgrade.screen_older_reasons() }
 
   // Up to four cores serve requests. They share what's created above, and the database's
   // connections.

@@ -170,7 +170,7 @@ pub fn submit(
   }
 
   // A reason that's saved is screened as it was typed, once the corrections are there.
-  claim before reasons.screen(_, _, _, screened) { screened == reason and insert returned _ }
+  claim before reasons.screen(_, _, _, screened, _) { screened == reason and insert returned _ }
   claim if succeeds and not is_preview and not reason.is_empty() { reasons.screen returned _ }
 
   // A crossing that's saved takes back earlier reasons, even if it has none. Nothing else does.
@@ -227,14 +227,7 @@ pub fn submit(
 
   retire(editor, edit tx, steps, replacement_ids)
   insert(editor, edit tx, postings.post_all(outcomes, stamps, entry_ids))
-  if not reason.is_empty() {
-    reasons.screen(editor.screener(), edit tx, summary.id, reason)
-  }
-
-  if is_crossing {
-    reasons.withhold_history(editor.screener(), edit tx, [summary.id])
-  }
-
+  reasons.settle(editor.screener(), edit tx, summary.id, reason, is_crossing)
   :saved(find(editor.viewer(), edit tx, summary.id))
 }
 
