@@ -46,6 +46,29 @@ pub fn of_steps(steps: [Step]) -> List<ClientId> {
   Set.of(steps.flat_map(sides_in)).keys()
 }
 
+// What a refiling saves. `of_entries` has the sides of each step's new entries.
+pub data Saved { is_crossing: Bool, of_refiling: List<ClientId>, of_entries: List<List<ClientId>> }
+
+pub fn to_save(steps: [Step]) -> Saved {
+  claim result.is_crossing == is_crossing(steps) and result.of_entries.size == steps.size
+  claim every at, ids in result.of_entries {
+    if not is_crossing(steps) {
+      every id: ClientId { ids.has(id) == has_side(steps[at], id) }
+    } else {
+      ids == of_steps(steps)
+    }
+  }
+
+  if is_crossing(steps) {
+    all = of_steps(steps)
+    Saved { is_crossing: true, of_refiling: all, of_entries: List.filled(steps.size, all) }
+  } else {
+    // Within one client, one entry's other sides don't become another's.
+    of_entries = List.filled_by(steps.size, at => of_steps(steps[at..at + 1]))
+    Saved { is_crossing: false, of_refiling: [], of_entries }
+  }
+}
+
 fn sides_in(step: Step) -> List<ClientId> {
   claim every id: ClientId { result.has(id) == has_side(step, id) }
 
