@@ -5,7 +5,7 @@
 import sql { Row, Rows }
 import server/db { Tx }
 import ./access { ClientId, RefilingId, Refilings, Screener }
-import ./discretion { has_notes, has_part_of_name }
+import ./search { folded, has_part_of_name, quotes_notes }
 import ./sides { Crossing }
 
 // Call this once a refiling's entries and corrections have been saved.
@@ -94,7 +94,7 @@ fn find_parties(screener: Screener, edit tx: Tx, ids: [ClientId]) -> List<Party>
 }
 
 fn is_mentioned(text: [Char], party: Party) -> Bool {
-  party.names.any(name => has_part_of_name(text, name)) or has_notes(text, party.notes)
+  party.names.any(name => has_part_of_name(text, name)) or quotes_notes(text, party.notes)
 }
 
 // Returns those of the corrected clients to whom the reason gives nothing away.
@@ -108,8 +108,8 @@ fn readers_of(
   claim every reader in result {
     every party in parties {
       if party.id != reader and sides.share_crossing(crossings, reader, party.id) {
-        not has_notes(discretion.folded(reason), party.notes)
-          and every name in party.names { not has_part_of_name(discretion.folded(reason), name) }
+        not quotes_notes(folded(reason), party.notes)
+          and every name in party.names { not has_part_of_name(folded(reason), name) }
       }
     }
   }
@@ -119,11 +119,11 @@ fn readers_of(
     result.has(reader) or any party in parties {
       party.id != reader
         and sides.share_crossing(crossings, reader, party.id)
-        and is_mentioned(discretion.folded(reason), party)
+        and is_mentioned(folded(reason), party)
     }
   }
 
-  text = discretion.folded(reason)
+  text = folded(reason)
   mentioned = parties.filter(party => is_mentioned(text, party))
   corrected.filter(
     reader => not mentioned.any(party => sides.are_other_sides(crossings, reader, party.id))
