@@ -2,9 +2,8 @@ import keys
 import tasks
 import server/scenarios
 import ./helpers {
-  Job, acme_audit, add_bookkeeper, add_client, add_entry, bolt_launch, combination_json, consultant,
-  created_id, entry_json, fake_keys, halves_json, keep_the_turn, merge_json, move_json, rate_json,
-  removal_json, set_rate, with_server, with_token, every_write, prepare_every_write,
+  acme_audit, add_bookkeeper, add_client, add_entry, consultant, every_write, fake_keys,
+  keep_the_turn, prepare_every_write, with_server, with_token,
 }
 
 with scenarios

@@ -5,7 +5,7 @@ import server/db { Db }
 import server/scenarios
 import server/test_db
 import ./helpers {
-  Job, acme_audit, add_entry, bolt_launch, consultant, fake_keys, issue_invoice, merge_json,
+  acme_audit, add_entry, bolt_launch, consultant, fake_keys, issue_invoice, launch_job, merge_json,
   with_server,
 }
 
@@ -129,7 +129,7 @@ test "the database keeps an invoice as it was issued" {
     expect outcome(["delete from line"]).contains("line_is_kept")
     expect outcome(["delete from invoice"]).contains("line_client_id_invoice_id_fkey")
 
-    _ = (issue_invoice(2), add_entry(Job { client: 2, project: 2, advice: 3, travel: 4 }, 1))
+    _ = (issue_invoice(2), add_entry(launch_job, 1))
     free = Line { entry_id: 4, minutes: 1, billed_minutes: 0, amount_cents: 0 }
     free_line = [
       Line { ..free, kind: "invoiced", invoice_id: 2, replacement_id: none }.insert(),

@@ -159,6 +159,11 @@ pub fn acme_audit() -> Job { add_job(add_client("Acme"), "Audit", 12_000, 15, "u
 // Bolt pays 90.00 an hour, to the nearest 6 minutes.
 pub fn bolt_launch() -> Job { add_job(add_client("Bolt"), "Launch", 9000, 6, "nearest") }
 
+// What those two return if they're the first jobs to be added, in that order. They're for requests
+// that are written before the server starts.
+pub const audit_job = Job { client: 1, project: 1, advice: 1, travel: 2 }
+pub const launch_job = Job { client: 2, project: 2, advice: 3, travel: 4 }
+
 pub fn entry_json(job: Job, minutes: Int, notes: Str = "", day: Str = "2027-02-01") -> Text {
   json.object()
     .put("project_id", job.project)
@@ -176,6 +181,11 @@ pub fn add_entry(job: Job, minutes: Int, notes: Str = "", day: Str = "2027-02-01
 
 pub fn issue_invoice(client_id: Int) -> Int {
   created_id(consultant().post("/invoices", json.object().put("client_id", client_id).finish()))
+}
+
+// One of the totals on a client's statement.
+pub fn total(client_id: Int, name: Str) -> Int {
+  consultant().get("/statement?client_id={client_id}").int_at("totals.{name}")
 }
 
 // Acme has been invoiced 120.00 for entry 1, which is 50 minutes in Audit. The scene gets Audit,
@@ -247,7 +257,6 @@ pub fn prepare_every_write() -> TestClient {
 
 // A valid request for each route that writes, after `prepare_every_write`.
 pub fn every_write() -> List<(Text, Text, Text)> {
-  audit = Job { client: 1, project: 1, advice: 1, travel: 2 }
   [
     ("POST", "/accounts", `{"name":"Me again","role":"consultant"}`),
     ("POST", "/accounts/2/token", "\{}"),
@@ -258,15 +267,15 @@ pub fn every_write() -> List<(Text, Text, Text)> {
     ("PATCH", "/projects/1", `{"name":"Tax"}`),
     ("POST", "/projects/1/categories", `{"name":"Filing","rate_cents":1}`),
     ("PATCH", "/categories/1", `{"name":"Counsel"}`),
-    ("POST", "/rate-changes", rate_json(audit, 1, "2027-01-01")),
-    ("POST", "/rate-removals", removal_json(audit, "2026-07-01")),
-    ("POST", "/entries", entry_json(audit, 5)),
+    ("POST", "/rate-changes", rate_json(audit_job, 1, "2027-01-01")),
+    ("POST", "/rate-removals", removal_json(audit_job, "2026-07-01")),
+    ("POST", "/entries", entry_json(audit_job, 5)),
     ("PATCH", "/entries/1", `{"notes":"Call"}`),
     ("DELETE", "/entries/1", "\{}"),
     ("POST", "/invoices", `{"client_id":1}`),
     ("POST", "/moves", move_json([1], 2)),
-    ("POST", "/splits", halves_json(1, 50, [(audit, ""), (audit, "")])),
-    ("POST", "/combinations", combination_json([1, 2], audit, "")),
+    ("POST", "/splits", halves_json(1, 50, [(audit_job, ""), (audit_job, "")])),
+    ("POST", "/combinations", combination_json([1, 2], audit_job, "")),
     ("POST", "/merges", merge_json(1, 2)),
   ]
 }

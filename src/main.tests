@@ -4,17 +4,14 @@ import tasks
 import server/scenarios { Reply }
 import server/test_db
 import ./helpers {
-  Job, acme_audit, add_bookkeeper, add_contact, add_entry, as_preview, bolt_launch,
+  acme_audit, add_bookkeeper, add_contact, add_entry, as_preview, audit_job, bolt_launch,
   combination_json, consultant, entry_json, explained, fake_keys, halves_json, issue_invoice,
-  keep_the_turn, merge_json, move_json, rate_json, with_invoiced_audit, with_reason, with_server,
+  keep_the_turn, merge_json, move_json, rate_json, total, with_invoiced_audit, with_reason,
+  with_server,
 }
 
 with scenarios
 with Keys, keys.KeyChecks = fake_keys()
-
-fn total(client_id: Int, name: Str) -> Int {
-  consultant().get("/statement?client_id={client_id}").int_at("totals.{name}")
-}
 
 // The consultant and her bookkeeper each send one of these, at the same time.
 fn at_once(first: (Str, Str), second: (Str, Str)) -> List<Reply> {
@@ -58,18 +55,17 @@ test "a credit isn't dated before the invoice that it corrects" {
 }
 
 test "whatever is issued is dated when its turn came, and not when it was asked for" {
-  audit = Job { client: 1, project: 1, advice: 1, travel: 2 }
   (path, request) = each(
     ("/invoices", `{"client_id":1}`),
     ("/moves", move_json([1], 2)),
-    ("/splits", halves_json(1, 50, [(audit, ""), (audit, "")])),
-    ("/combinations", combination_json([1, 2], audit, "")),
+    ("/splits", halves_json(1, 50, [(audit_job, ""), (audit_job, "")])),
+    ("/combinations", combination_json([1, 2], audit_job, "")),
     ("/merges", merge_json(1, 2)),
-    ("/rate-changes", rate_json(audit, 15_000)),
+    ("/rate-changes", rate_json(audit_job, 15_000)),
   )
   with_server(() => {
-    _ = (acme_audit(), bolt_launch(), add_entry(audit, 50), add_entry(audit, 10))
-    _ = (issue_invoice(audit.client), add_entry(audit, 5))
+    _ = (acme_audit(), bolt_launch(), add_entry(audit_job, 50), add_entry(audit_job, 10))
+    _ = (issue_invoice(audit_job.client), add_entry(audit_job, 5))
     earliest = Clock.now() + 1s
     (_, reply) = tasks.all(
       () => keep_the_turn(1s),
@@ -102,16 +98,16 @@ test "an entry that's recorded during a merge is moved or refused" {
 }
 
 test "work that's recorded, invoiced or moved in while its rate changes ends up at the new rate" {
-  audit = Job { client: 1, project: 1, advice: 1, travel: 2 }
   cases: List<(Text, Text, Int, Int)> = [
-    ("/entries", entry_json(audit, 60), 0, 30_000),
+    ("/entries", entry_json(audit_job, 60), 0, 30_000),
     ("/invoices", `{"client_id":1}`, 15_000, 0),
-    ("/moves", move_json([2], audit.project), 0, 30_000),
+    ("/moves", move_json([2], audit_job.project), 0, 30_000),
   ]
   (path, request, billed, open) = each(cases)
   with_server(() => {
     _ = (add_entry(acme_audit(), 60), add_entry(bolt_launch(), 60))
-    replies = at_once(("/rate-changes", rate_json(audit, 15_000, "2027-01-01")), (path, request))
+    replies =
+      at_once(("/rate-changes", rate_json(audit_job, 15_000, "2027-01-01")), (path, request))
     expect replies.map(reply => reply.status()) == [201, 201]
     expect total(1, "billed_cents") == billed and total(1, "open_cents") == open
   })

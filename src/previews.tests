@@ -2,9 +2,9 @@ import keys
 import server/scenarios
 import server/test_db
 import ./helpers {
-  Job, acme_audit, add_contact, add_entry, as_preview, bolt_launch, combination_json, consultant,
-  fake_keys, halves_json, issue_invoice, merge_json, move_json, preview, rate_json, removal_json,
-  set_rate, with_server,
+  acme_audit, add_contact, add_entry, as_preview, audit_job, bolt_launch, combination_json,
+  consultant, fake_keys, halves_json, issue_invoice, launch_job, merge_json, move_json, preview,
+  rate_json, removal_json, set_rate, with_server,
 }
 
 with scenarios
@@ -22,15 +22,12 @@ fn books() -> List<List<Text?>> {
     """)
 }
 
-const audit = Job { client: 1, project: 1, advice: 1, travel: 2 }
-const launch = Job { client: 2, project: 2, advice: 3, travel: 4 }
-
 // Acme's entries 1 and 2 are billed, at 120.00 and 30.00, and entry 3 is open, at 75.00.
 fn with_books(scene: fn()) {
   with_server(() => {
-    _ = (acme_audit(), bolt_launch(), set_rate(audit, 15_000, "2027-02-02"))
-    _ = (add_entry(audit, 50), add_entry(audit, 10), issue_invoice(audit.client))
-    _ = add_entry(audit, 20, day: "2027-02-02")
+    _ = (acme_audit(), bolt_launch(), set_rate(audit_job, 15_000, "2027-02-02"))
+    _ = (add_entry(audit_job, 50), add_entry(audit_job, 10), issue_invoice(audit_job.client))
+    _ = add_entry(audit_job, 20, day: "2027-02-02")
     scene()
   })
 }
@@ -40,19 +37,19 @@ test "each kind of refiling can be previewed by staff, which changes nothing" {
     ("/moves", move_json([3, 1], 2), [(1, -12_000, 0, -7500), (2, 0, 7200, 2700)]),
     (
       "/splits",
-      halves_json(3, 20, [(launch, ""), (audit, "")]),
+      halves_json(3, 20, [(launch_job, ""), (audit_job, "")]),
       [(1, 0, 0, -3750), (2, 0, 0, 1800)],
     ),
-    ("/combinations", combination_json([1, 2], audit, ""), [(1, -15_000, 12_000, 0)]),
+    ("/combinations", combination_json([1, 2], audit_job, ""), [(1, -15_000, 12_000, 0)]),
     ("/merges", merge_json(1, 2), [(1, -15_000, 0, -7500), (2, 0, 9000, 2700)]),
     ("/merges", merge_json(2, 1), []),
-    ("/rate-changes", rate_json(audit, 0), [(1, -15_000, 0, 0)]),
-    ("/rate-changes", rate_json(audit, 1, "2099-01-01"), []),
-    ("/rate-removals", removal_json(audit, "2027-02-02"), [(1, 0, 0, -1500)]),
+    ("/rate-changes", rate_json(audit_job, 0), [(1, -15_000, 0, 0)]),
+    ("/rate-changes", rate_json(audit_job, 1, "2099-01-01"), []),
+    ("/rate-removals", removal_json(audit_job, "2027-02-02"), [(1, 0, 0, -1500)]),
   ]
   (path, request, expected) = each(cases)
   with_books(() => {
-    ann = add_contact("ann", audit.client)
+    ann = add_contact("ann", audit_job.client)
     earlier = books()
     expect preview(path, request) == expected
     expect ann.post(path, as_preview(request)).status() == 403
@@ -63,8 +60,9 @@ test "each kind of refiling can be previewed by staff, which changes nothing" {
 
 test "a preview lists clients by id, even those whose figures don't change" {
   with_server(() => {
-    _ = (acme_audit(), bolt_launch(), set_rate(audit, 0), set_rate(launch, 0))
-    expect preview("/moves", move_json([add_entry(launch, 5)], 1)) == [(1, 0, 0, 0), (2, 0, 0, 0)]
+    _ = (acme_audit(), bolt_launch(), set_rate(audit_job, 0), set_rate(launch_job, 0))
+    expect preview("/moves", move_json([add_entry(launch_job, 5)], 1))
+      == [(1, 0, 0, 0), (2, 0, 0, 0)]
   })
 }
 
@@ -73,14 +71,14 @@ test "a preview is refused just as the real request is" {
     ("/moves", move_json([9], 2), 404),
     ("/moves", move_json([1], 1), 409),
     ("/moves", move_json([1, 1], 2), 400),
-    ("/splits", halves_json(1, 40, [(audit, ""), (audit, "")]), 422),
-    ("/splits", halves_json(1, 50, [(audit, ""), (launch, "from Acme")]), 422),
-    ("/splits", halves_json(1, 50, [(audit, ""), (audit, "a\0b")]), 400),
-    ("/combinations", combination_json([1, 3], audit, ""), 422),
+    ("/splits", halves_json(1, 40, [(audit_job, ""), (audit_job, "")]), 422),
+    ("/splits", halves_json(1, 50, [(audit_job, ""), (launch_job, "from Acme")]), 422),
+    ("/splits", halves_json(1, 50, [(audit_job, ""), (audit_job, "a\0b")]), 400),
+    ("/combinations", combination_json([1, 3], audit_job, ""), 422),
     ("/merges", merge_json(1, 1), 400),
     ("/rate-changes", `{"category_id":1,"rate_cents":1,"reason":"\u0000"}`, 400),
-    ("/rate-changes", rate_json(audit, -1), 400),
-    ("/rate-removals", removal_json(audit, "2027-02-03"), 404),
+    ("/rate-changes", rate_json(audit_job, -1), 400),
+    ("/rate-removals", removal_json(audit_job, "2027-02-03"), 404),
   ]
   with_books(() => {
     for (path, request, status) in cases {
@@ -102,7 +100,7 @@ test "a preview doesn't use up an idempotency key, and the real request is still
 
 test "a preview shows that each part of a split is rounded by itself" {
   with_server(() => {
-    _ = (add_entry(acme_audit(), 30, day: "2026-06-04"), issue_invoice(audit.client))
+    _ = (add_entry(acme_audit(), 30, day: "2026-06-04"), issue_invoice(audit_job.client))
     part = `{"minutes":10,"notes":""}`
     expect preview("/splits", "\{\"entry_id\":1,\"parts\":[{part},{part},{part}]}")
       == [(1, -6000, 9000, 0)]

@@ -6,9 +6,9 @@ import server/request_search
 import server/scenarios { Reply, TestClient }
 import server/two_worlds
 import ./helpers {
-  Job, acme_audit, add_bookkeeper, add_client, add_contact, add_entry, add_job, bolt_launch,
-  combination_json, consultant, created_id, fake_keys, halves_json, issue_invoice, merge_json,
-  move_entry, move_json, rate_json, removal_json, set_rate, with_distinct_ids, with_server,
+  Job, acme_audit, add_bookkeeper, add_client, add_contact, add_entry, add_job, combination_json,
+  consultant, created_id, fake_keys, halves_json, issue_invoice, merge_json, move_entry, move_json,
+  rate_json, removal_json, set_rate, with_distinct_ids, with_server,
 }
 
 with scenarios

@@ -2,9 +2,9 @@
 import keys
 import server/scenarios { Reply }
 import ./helpers {
-  Job, acme_audit, add_bookkeeper, add_contact, add_entry, as_preview, bolt_launch,
-  combination_json, consultant, fake_keys, halves_json, issue_invoice, merge_json, move_entry,
-  move_json, preview, rate_json, removal_json, set_rate, with_server,
+  Job, acme_audit, add_bookkeeper, add_contact, add_entry, as_preview, audit_job, bolt_launch,
+  combination_json, consultant, fake_keys, halves_json, issue_invoice, launch_job, merge_json,
+  move_entry, move_json, preview, rate_json, removal_json, set_rate, total, with_server,
 }
 import ./old_books { OldBooks, OldEntry, OldProject, with_old_books }
 
@@ -32,20 +32,19 @@ test "work is recorded at the rate for its day" {
 }
 
 test "work that's moved, split, combined or merged takes the destination's rate for its day" {
-  launch = Job { client: 2, project: 2, advice: 3, travel: 4 }
   cases: List<(Text, Text, List<Int>)> = [
     ("/moves", move_json([1, 3], 2), [10_000, 11_000]),
-    ("/splits", halves_json(1, 60, [(launch, ""), (launch, "")]), [5000, 5000]),
-    ("/combinations", combination_json([1, 2], launch, ""), [20_000]),
+    ("/splits", halves_json(1, 60, [(launch_job, ""), (launch_job, "")]), [5000, 5000]),
+    ("/combinations", combination_json([1, 2], launch_job, ""), [20_000]),
     ("/merges", merge_json(1, 2), [10_000, 10_000, 11_000]),
   ]
   (path, request, expected) = each(cases)
   with_server(() => {
     (audit, _) = (acme_audit(), bolt_launch())
-    _ = (set_rate(launch, 10_000, "2026-06-01"), set_rate(launch, 11_000, "2026-07-01"))
+    _ = (set_rate(launch_job, 10_000, "2026-06-01"), set_rate(launch_job, 11_000, "2026-07-01"))
     for day in ["2026-06-30", "2026-06-30", "2026-07-01"] { _ = add_entry(audit, 60, day: day) }
     expect consultant().post(path, request).status() == 201
-    expect prices(launch) == expected
+    expect prices(launch_job) == expected
   })
 }
 
@@ -118,10 +117,6 @@ test "a category shows today's rate, which changes at midnight UTC" {
   })
 }
 
-fn total(job: Job, name: Str) -> Int {
-  consultant().get("/statement?client_id={job.client}").int_at("totals.{name}")
-}
-
 // Entries 1 and 2 are on invoice 1, and entry 3 is open. The project's rounding has since changed.
 fn summer_audit() -> Job {
   audit = acme_audit()
@@ -156,7 +151,8 @@ test "a change reprices the work on its days, which keeps its notes and its roun
     }
 
     expect staff.get("/invoices/1").body == issued
-    expect total(audit, "billed_cents") == 27_000 and total(audit, "open_cents") == 7500
+    expect total(audit.client, "billed_cents") == 27_000
+      and total(audit.client, "open_cents") == 7500
     expect staff.post("/rate-changes", request).json_at("replacements") == "[]"
   })
 }
@@ -240,7 +236,8 @@ test "removing a rate gives its days to the one before, and credits the correcti
     expect removed.int_at("credited_cents") == -15_000 and removed.int_at("charged_cents") == 12_000
     pair = staff.get("/corrections?refiling_id={removed.int_at("id")}")
     expect pair.int_at("items.size") == 2 and not pair.contains("corrects_invoice_id")
-    expect total(audit, "billed_cents") == 24_000 and total(audit, "open_cents") == 6000
+    expect total(audit.client, "billed_cents") == 24_000
+      and total(audit.client, "open_cents") == 6000
     expect staff.post("/rate-removals", removal_json(audit, "2026-07-01")).status() == 404
   })
 }
@@ -293,8 +290,6 @@ const undated = OldBooks {
   ],
 }
 
-const audit_job = Job { client: 1, project: 1, advice: 1, travel: 2 }
-
 test "old books open as they were, and their rates can be dated with no correction" {
   with_old_books(undated, () => {
     staff = consultant()
@@ -314,7 +309,8 @@ test "an older entry keeps its rate until a change covers its day, even with the
   with_old_books(undated, () => {
     expect old_ids(set_rate(audit_job, 16_000, "2026-06-05")) == [2]
     expect old_ids(set_rate(audit_job, 15_000, "2026-06-04")) == [1]
-    expect prices(audit_job) == [15_000, 16_000] and total(audit_job, "billed_cents") == 31_000
+    expect prices(audit_job) == [15_000, 16_000]
+      and total(audit_job.client, "billed_cents") == 31_000
   })
 }
 
@@ -333,7 +329,8 @@ test "an older entry keeps its rate when it's split or combined in place, but no
     _ = staff.post("/splits", halves_json(1, 60, [(audit_job, ""), (audit_job, "")]))
     expect prices(audit_job) == [6000, 6000, 15_000]
     _ = staff.post("/combinations", combination_json([3, 4], audit_job, ""))
-    expect prices(audit_job) == [12_000, 15_000] and total(audit_job, "billed_cents") == 27_000
+    expect prices(audit_job) == [12_000, 15_000]
+      and total(audit_job.client, "billed_cents") == 27_000
 
     for (id, category) in [(5, audit_job.travel), (6, audit_job.advice)] {
       moved = "\{\"entries\":[\{\"id\":{id},\"category_id\":{category}}],\"project_id\":1}"
