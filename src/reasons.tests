@@ -47,55 +47,7 @@ fn Pair.readers(self, reason: Str) -> (Bool, Bool) {
   (reads(@ann, @audit, reason), reads(@bo, @launch, reason))
 }
 
-test "a reason for crossing clients is kept from both, whatever it says" {
-  reason = each(
-    "Filed under the wrong client",
-    "This was BOLT's work",
-    "Not Acme's",
-    "From Acme to Bolt Holdings Ltd",
-    "They're slow to pay",
-    "It was about the secret merger",
-    "Not for the year end",
-    "Goes with the new factory",
-  )
-  kind = each(0..4)
-  with_pair(pair => {
-    Pair { audit, launch, .. } = pair
-    (path, request) = [
-      ("/moves", move_json([1], launch.project)),
-      ("/splits", halves_json(1, 40, [(audit, ""), (launch, "")])),
-      ("/combinations", combination_json([3, 1], audit, "")),
-      ("/merges", merge_json(audit.project, launch.project)),
-    ][kind]
-    _ = refile(path, request, reason)
-    expect pair.readers(reason) == (false, false)
-  })
-}
-
-test "a reason doesn't pass on the notes of the other side's new entry" {
-  reason = "Part of the site visit"
-  with_pair(pair => {
-    request = `{"entries":[{"id":1,"notes":"Site visit"}],"project_id":2}`
-    _ = refile("/moves", request, reason)
-    expect pair.readers(reason) == (false, false)
-  })
-}
-
-test "a later reason within one client doesn't give away an earlier move" {
-  reason = each("Rate agreed", "As for Acme", "For the secret merger")
-  kind = each(0..3)
-  with_pair(pair => {
-    launch = pair.launch
-    _ = (move_entry(1, launch.project), set_rate(launch, 9900, "2027-01-01"))
-    (path, request) = [
-      ("/rate-changes", rate_json(launch, 100, "2027-01-02")),
-      ("/rate-removals", removal_json(launch, "2027-01-01")),
-      ("/splits", halves_json(6, 40, [(launch, ""), (launch, "")])),
-    ][kind]
-    _ = refile(path, request, reason)
-    expect not reads(pair.bo, launch, reason)
-  })
-}
+// ## Reasons that are searched, since their work never crossed
 
 test "the client who lost the work isn't told where it went by a reason for their other work" {
   (reason, is_shown) = each(
@@ -111,13 +63,16 @@ test "the client who lost the work isn't told where it went by a reason for thei
   })
 }
 
-test "work that's passed along doesn't give away its first client" {
-  reason = each("First booked to Acme", "The secret merger")
+test "a client who gets work that was passed along isn't told of its first client" {
+  (reason, is_shown) = each(("First booked to Acme", false), ("Rate agreed", true))
   with_pair(pair => {
     review = add_job(add_client("Cove"), "Review", 100, 1, "up")
-    _ = refile("/moves", move_json([move_entry(1, pair.launch.project)], review.project), reason)
-    expect not reads(add_contact("cy", review.client), review, reason)
-    expect not reads(pair.bo, pair.launch, reason)
+    _ = (add_entry(review, 40, day: "2027-03-01"), issue_invoice(review.client))
+    _ = move_entry(move_entry(1, pair.launch.project), review.project)
+
+    // This reaches only Cove's own entry.
+    _ = refile("/rate-changes", rate_json(review, 200, "2027-03-01"), reason)
+    expect reads(add_contact("cy", review.client), review, reason) == is_shown
   })
 }
 
@@ -179,6 +134,66 @@ test "a reason for work that never crossed doesn't name the other side by how it
 }
 
 // ## Crossings
+
+test "a reason for crossing clients is kept from both, whatever it says" {
+  reason = each(
+    "Filed under the wrong client",
+    "This was BOLT's work",
+    "Not Acme's",
+    "From Acme to Bolt Holdings Ltd",
+    "They're slow to pay",
+    "It was about the secret merger",
+    "Not for the year end",
+    "Goes with the new factory",
+  )
+  kind = each(0..4)
+  with_pair(pair => {
+    Pair { audit, launch, .. } = pair
+    (path, request) = [
+      ("/moves", move_json([1], launch.project)),
+      ("/splits", halves_json(1, 40, [(audit, ""), (launch, "")])),
+      ("/combinations", combination_json([3, 1], audit, "")),
+      ("/merges", merge_json(audit.project, launch.project)),
+    ][kind]
+    _ = refile(path, request, reason)
+    expect pair.readers(reason) == (false, false)
+  })
+}
+
+test "a crossing's reason is kept from both, whether or not it repeats the new notes" {
+  reason = each("Part of the site visit", "Filed wrongly")
+  with_pair(pair => {
+    request = `{"entries":[{"id":1,"notes":"Site visit"}],"project_id":2}`
+    _ = refile("/moves", request, reason)
+    expect pair.readers(reason) == (false, false)
+  })
+}
+
+test "a later reason on work that has crossed is kept back, whatever it says" {
+  reason = each("Rate agreed", "As for Acme", "For the secret merger")
+  kind = each(0..3)
+  with_pair(pair => {
+    launch = pair.launch
+    _ = (move_entry(1, launch.project), set_rate(launch, 9900, "2027-01-01"))
+    (path, request) = [
+      ("/rate-changes", rate_json(launch, 100, "2027-01-02")),
+      ("/rate-removals", removal_json(launch, "2027-01-01")),
+      ("/splits", halves_json(6, 40, [(launch, ""), (launch, "")])),
+    ][kind]
+    _ = refile(path, request, reason)
+    expect not reads(pair.bo, launch, reason)
+  })
+}
+
+test "the reason for passing work on to a third client is kept from both, whatever it says" {
+  reason = each("First booked to Acme", "The secret merger", "Filed wrongly")
+  with_pair(pair => {
+    review = add_job(add_client("Cove"), "Review", 100, 1, "up")
+    _ = refile("/moves", move_json([move_entry(1, pair.launch.project)], review.project), reason)
+    expect not reads(add_contact("cy", review.client), review, reason)
+    expect not reads(pair.bo, pair.launch, reason)
+  })
+}
 
 test "the reason of a crossing, and of what follows it, is for staff alone" {
   why = each("Drafted the redundancy plan", "Filed wrongly")

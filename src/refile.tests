@@ -32,6 +32,7 @@ test "moved invoiced work is credited as it was charged, and isn't invoiced agai
     path = "/invoices/{issue_invoice(audit.client)}"
     issued = staff.get(path).body
     _ = set_rate(audit, 50_000, "2027-02-02")
+    expect staff.patch("/projects/1", `{"increment_minutes":1}`).status() == 200
 
     moved = staff.post("/moves", move_json([id], launch.project))
     expect moved.int_at("credited_cents") == -12_000 and moved.int_at("charged_cents") == 7200
@@ -82,11 +83,13 @@ test "a move that makes no sense is refused" {
   })
 }
 
-test "a split keeps the minutes, and the part that stays keeps its rate" {
+// Only an entry from before rates had dates can have a rate of its own to keep. See rates.tests.
+test "a split keeps the minutes, and a new rounding or a later rate misses the part that stays" {
   with_server(() => {
     (staff, audit, _) = (consultant(), acme_audit(), bolt_launch())
     _ = (add_entry(audit, 90), issue_invoice(audit.client))
     _ = set_rate(audit, 50_000, "2027-02-02")
+    expect staff.patch("/projects/1", `{"increment_minutes":45}`).status() == 200
 
     request = `{"entry_id":1,"parts":[{"minutes":60,"notes":"Ledger"},`
       + `{"minutes":30,"notes":"Plan","project_id":2}]}`

@@ -170,7 +170,7 @@ def check_large_books():
     assert (at_bolt["minutes"], at_bolt["billed_cents"]) == (999, 100 * 999)
     assert (at_cove["minutes"], at_cove["billed_cents"]) == (minutes - 999, 300 * (minutes - 999))
 
-    # This work was Acme's several refilings ago, so Bolt isn't shown a reason with their notes.
+    # This work crossed from Acme several refilings ago, so Bolt is shown no reason on it.
     change = {"category_id": bolt_advice, "rate_cents": 1, "starts_on": "2027-01-01"}
     timed("POST", "/rate-changes", {**change, "reason": f"See {notes[-1]}"})
     assert "reason" not in timed("GET", "/corrections", token=token)["items"][0]
