@@ -9,7 +9,7 @@ limits src/main.stet
   only src/access may use server/tables
   nobody may use db.unchecked
 
-  // Every refiling goes through refilings.save, which has the claims about what's saved.
+  // Every refiling goes through refilings.submit, which has the claims about what's saved.
   only src/refilings may use src/access.refilings, src/access.replacements
 
   // A screener sees all clients' rows, only to decide who may read a reason.

@@ -1,4 +1,18 @@
 // The tables, and the rules that the database itself keeps, whichever program writes to it.
+//
+// These are the rules in force, beside the tables' own keys and checks. Keep this list up to date.
+//
+//   invoice_is_final, invoice_is_kept  An invoice is never changed or deleted.
+//   line_is_final, line_is_kept        Nor is one of its lines, or a correction.
+//   invoice_adds_up                    An invoice has the count and the total of its lines.
+//   entry_is_kept                      An entry is never deleted.
+//   entry_keeps_work_and_terms_2       Only its notes change, and its status, which goes forward.
+//   entry_matches_its_lines            It's charged and credited as its status and figures say.
+//   replacement_keeps_minutes          The new entries have the minutes of the old.
+//   corrections_are_paired             A replacement credits as many minutes as it charges.
+//   merged_project_is_empty            A merged project has no open or billed entry.
+//
+// Three others are still among the steps, where each is marked as dropped.
 import server/db
 import server/db_rules
 import server/idempotency_sql
@@ -127,8 +141,7 @@ pub Migrations is db.Schema {
         """,
     ),
 
-    // A billed entry's lines come to its minutes and its price, and any other's come to nothing. An
-    // entry has at most one charge and one credit, so a credit has to be exactly what was charged.
+    // Dropped below, for entry_matches_its_lines.
     db_rules.always(
       "entry_agrees_with_ledger",
       "entry",
@@ -204,7 +217,7 @@ pub Migrations is db.Schema {
       "alter table entry add involved_client_ids bigint[] not null default array[]::bigint[]",
     ),
 
-    // An entry's work and price never change, and its status only goes forward.
+    // Dropped below, for entry_keeps_work_and_terms.
     db_rules.on_update(
       "entry_keeps_its_work",
       "entry",
@@ -226,6 +239,8 @@ pub Migrations is db.Schema {
 
     // The next two rules each take over from one above, and ask for all that it did and more. A
     // second rule on the same rows would slow a large merge.
+
+    // Dropped below, and added again as entry_keeps_work_and_terms_2.
     db_rules.on_update(
       "entry_keeps_work_and_terms",
       "entry",
@@ -288,6 +303,8 @@ pub Migrations is db.Schema {
     // The clients who may read a refiling's reason. It's null until that has been decided.
     db.step("add_reason_readers", "alter table refiling add reason_reader_ids bigint[]")
       .ignorable(),
+
+    // Dropped below.
     db.step(
       "index_crossed_entries",
       """
@@ -296,9 +313,9 @@ pub Migrations is db.Schema {
         """,
     ),
 
-    // Works out each entry's involved clients again, from the earliest refiling on. A crossing's
-    // entries get those of the whole request, and any other's those of their own replacement. The
-    // rule that forbids this change is lifted for the one step.
+    // Works out each entry's sides again, from the earliest refiling on. A crossing's entries get
+    // those of the whole request, and any other's those of their own replacement. The rule that
+    // forbids this change is lifted for the one step.
     db_rules.drop("entry_keeps_work_and_terms"),
     db.step(
       "retrace_involved_clients",
@@ -330,6 +347,8 @@ pub Migrations is db.Schema {
         end $$
         """,
     ).block_rollback(),
+
+    // An entry's work, price and sides never change, and its status only goes forward.
     db_rules.on_update(
       "entry_keeps_work_and_terms_2",
       "entry",
@@ -346,7 +365,7 @@ pub Migrations is db.Schema {
         """,
     ),
 
-    // A crossing's involved clients, who are each other's other side. Other refilings have none.
+    // A crossing's sides, as sides.stet describes them. Other refilings have none.
     db.step(
       "add_refiling_sides",
       """
@@ -372,5 +391,9 @@ pub Migrations is db.Schema {
         where cardinality(reason_reader_ids) > 0
         """,
     ).block_rollback(),
+
+    // No query uses it, since crossings are found by refiling_that_crossed.
+    db.step("drop_crossed_entries_index", "drop index concurrently if exists entry_that_crossed")
+      .ignorable(),
   ]
 }

@@ -184,8 +184,8 @@ pub fn repricing(entry: Old, rate_cents: HourlyRate) -> Step {
   }
 }
 
-// Work that stays in its category keeps its terms, so that a client isn't charged a later rate for
-// the part of an entry that was right.
+// Work that stays in its category keeps its terms. So a project's new rounding doesn't reach the
+// part of an entry that was right, and an entry from before rates had dates keeps its own rate.
 fn terms_for(olds: [Old], place: Place) -> Terms {
   require not olds.is_empty()
 
