@@ -17,41 +17,26 @@ None.
 11. No client is sent the reason of a crossing, which is a refiling that involves more than one client. Nor are they sent that of a refiling that led to one of its entries or follows from one, through any number of steps.
 
 ## Other rules
-- One server holds one consultant's books, in one currency, with no tax and no record of payments.
-- A category's first rate has no start, and can be replaced but not removed. Each other rate holds from its day until the next one starts.
-- A change or removal covers the days from its own start until the next rate's, and no others. It reprices the open and billed entries there whose rate differs, even if the rate that's sent is the one that was already set.
-- A repriced entry keeps its day, minutes, notes, increment and rounding.
-- A merged project's rates can be listed, but not changed or removed.
+### Prices
+- A category's first rate has no start, and can be replaced but not removed. Each other rate holds from its day until the next one starts. A change or removal reprices the entries on just those days whose rate differs, even if the rate that's sent is the one that was already set.
 - Rounding has no dates. A change to it applies to work that's recorded or moved afterward, and entries that exist keep their price.
-- In books from before rates had dates, each category's rate became its first, and nothing was repriced.
-- `after` and `limit` aren't filters, so an empty `after` asks for the first page. A statement takes neither. A read of one row, such as `GET /entries/1`, ignores its query string.
-- A preview waits its turn like a change, and reserves nothing. If the books change before the real request, its figures may too.
-- A part of a split that stays in its category keeps the entry's old rate and rounding. So does a combination, if all of its entries were in that category on the same terms.
-- Each part of a split is rounded by itself, so the billed time may change: 30 minutes in three parts, rounded up to 15, bill as 45.
-- Combining covers both folding one project into another, and joining one day's entries into one.
+- Each entry is rounded by itself, so a split may change the billed time: 30 minutes in three parts, rounded up to 15, bill as 45. With `nearest`, a tie rounds up. With `nearest` or `down`, a short entry can bill nothing. Half a cent rounds up.
+
+### Entries, invoices and corrections
+- An open entry that's wrong can be withdrawn and recorded again, but a billed one can only be refiled. Replaced and withdrawn entries are kept, and only staff see them. A client's invoices and corrections still list that work.
 - An entry can't be moved to the category that it's in.
-- An entry's day, minutes and price are never edited. An open entry can be withdrawn and recorded again. A billed one can only be refiled.
-- A correction is issued at once, and stands by itself. Neither it nor its work appears on a later invoice.
-- Moving billed work within one client, or at the same price, still makes a pair of corrections.
-- Replaced and withdrawn entries are kept, and only staff see them. A client's invoices and corrections still list that work.
-- Once an entry crosses to another client, neither client sees its old notes, since they may describe either's work. Staff still do, and can write new ones.
-- The other side, for the check on new notes, is every other client in the same request, or in a refiling that led to one of its entries. After a refiling within one client, each entry has just the other sides of those that it replaced, and no two clients have become each other's.
-- In older books, each entry's other sides are worked out again from its history. Notes that were already saved stay as they are.
-- Rule 11 follows each entry's own history. One such entry hides the reason on all of its refiling's corrections, but not the earlier or later reasons of that refiling's other entries. Every entry in a crossing counts, even one that stays with its client, is open, or is later withdrawn or moved back.
-- No refiling is refused for what its reason says. Beyond rule 11, a client's corrections just have no `reason` if it has either of these:
-  - The name of a client who has been on the other side of any of their refilings, as it's spelled now or on an invoice. One word of it is enough, other than a single letter or a word such as "the" or "Ltd". A word with punctuation inside counts with or without it, unless it would then be one of those: "C&O" counts for C&O Railway, and "Co" doesn't.
-  - That client's notes, if they're quoted whole, or for their first 40 characters.
-- A reason is searched when it's saved. Later names, notes and moves of other work don't change who reads it, so a client keeps "As for Bolt" if Bolt only becomes their other side afterward.
-- When older books are first opened, their reasons are searched too, for names and notes as they are then. One that was hidden stays so. One that was shown is searched only for clients who were the other side before it was saved.
-- Only notes that are written during or after a refiling, on its entries, are checked for names. A client's own project names, category names and earlier notes aren't. So work that's moved from Acme to Bolt's project "Acme rollout" shows that name on Bolt's correction, for good.
-- There's no list of a client's short or former names. New notes can say "Dune" for Dune Holdings, or repeat the old notes.
-- Invoices and corrections have no notes, since they could never be taken back. Nor can a reason be edited or taken back.
-- A merge is all or nothing. The merged project takes no more work, and that can't be undone. Its categories aren't copied, and only those with work need a place.
-- With `nearest`, a tie rounds up. With `nearest` or `down`, a short entry can bill nothing. Half a cent rounds up, on each entry.
+- A merge is all or nothing, and can't be undone. The merged project takes no more work, and its rates can be listed but not changed or removed. Its categories aren't copied, and only those with work need a place.
+- A correction is issued at once, even for a move within one client or at the same price. Neither it nor its work appears on a later invoice.
+- Invoices and corrections have no notes, since they could never be taken back. Nor can staff edit a reason, or take it back.
 - Invoices are numbered from 1 across all clients, with no gaps. Invoices and corrections are dated by the database's clock as they're saved, so their dates are in the order of issue.
+
+### What a client may read
+- **The other side.** For new notes, it's every other client in the same request, or in a refiling that led to one of its entries. For a reason, it's every client who has been on the other side of any of the reader's crossings. After a refiling within one client, each entry has just the other sides of those that it replaced, and no two clients have become each other's.
+- **Notes.** Once an entry crosses, neither client sees its old notes, since they may describe either's work. Staff still do, and can write new ones. Only notes that are written during or after a refiling, on its entries, are checked for names. A client's own project names, category names and earlier notes aren't. So work that's moved from Acme to Bolt's project "Acme rollout" shows that name on Bolt's correction, for good.
+- **Reasons.** No refiling is refused for what its reason says. Rule 11 follows each entry's own history: one such entry hides the reason on all of its refiling's corrections, but not the earlier or later reasons of that refiling's other entries. Every entry in a crossing counts, even one that stays with its client, is open, or is later withdrawn or moved back. Any other reason is searched once, when it's saved. Later names, notes and moves of other work don't change who reads it, so a client keeps "As for Bolt" if Bolt only becomes their other side afterward.
+
+### Requests
+- **Waiting for a turn.** Changes to the books take turns, and so do previews, which reserve nothing. So recording time waits while a large refiling runs, which takes about half a second for each 1,000 entries. After 30 seconds it gets 503, and nothing is saved. Once 13 changes are waiting, statements and changes to accounts wait too. Ending or replacing a token waits for any change that it's saving, and one that's still waiting its turn gets 401.
+- `after` and `limit` aren't filters, so an empty `after` asks for the first page. A statement takes neither. A read of one row, such as `GET /entries/1`, ignores its query string.
 - Names of clients are unique, as are those of a client's projects. Those of a project's categories are unique whatever their case.
-- Changes to the books take turns, so recording time waits while a large merge runs. After 30 seconds it gets 503, and nothing is saved.
-- A very large refiling may hold everyone up. It takes about half a second for each 1,000 entries, and once 13 changes are waiting for it, statements and changes to accounts wait too.
-- Ending or replacing a token waits for any change that it's saving. One that's still waiting its turn gets 401.
-- `ADMIN_TOKEN` always signs in the consultant, until the setting is changed.
 - An entry has 1 to 100,000 minutes, on a day in the years 1900 to 9999. A rate is 0 to 100,000,000 cents an hour and starts in those years, and an increment is 1 to 1,440 minutes. A name has up to 200 characters, and notes or a reason 4,000. A split has up to 1,000 parts, and a request up to 1 MiB.
